@@ -1,0 +1,15 @@
+# Notes
+
+## Open questions
+- **Should a color that's barely over the limit get the table's whole trade?** Here it doesn't. A color within the limit can't change, so a whole trade just past the limit would draw a band there. The table says the most that may be traded, and the limiter trades only what the paper needs.
+- **Is the old limiter in legacy/ what the driver really runs?** Its source wasn't supplied, so it was written from the description in SPEC.md. The comparisons say nothing about a real driver until its own source is put there.
+- **Are amounts bytes?** SPEC.md only says whole numbers. Here each ink runs from 0 to 255, as in an 8-bit driver.
+
+## Rules that must always hold
+1. The four inks never add up to more than the paper's limit.
+2. A color that's already within the limit passes through unchanged.
+3. Pure black never gains colored ink.
+4. Limiting a result again changes nothing.
+5. Black text stays as dark as the paper allows: black is only cut when it's over the limit by itself.
+6. A smooth gradient stays smooth, unless the supplied table has a jump of its own.
+7. The comparison tells the truth: it lists every sampled color that would print differently, and no other.
