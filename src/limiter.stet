@@ -1,0 +1,78 @@
+// The new limiter.
+import ./inks { Amount, Color, Limit, cmyk }
+
+// Claims add up the inks for themselves, so that a slip in Color.total can't hide in them.
+spec fn ink_on_paper(color: Color) -> Int {
+  color.cyan + color.magenta + color.yellow + color.black
+}
+
+// Returns the color to print on a paper that absorbs `limit`.
+pub fn limit_color(color: Color, limit: Limit) -> Color {
+  claim never panics
+  claim ink_on_paper(result) <= limit
+  claim if ink_on_paper(color) <= limit { result == color }
+
+  // No colored ink is ever added, so pure black stays pure.
+  claim result.cyan <= color.cyan
+    and result.magenta <= color.magenta
+    and result.yellow <= color.yellow
+
+  // Black is only cut when it's over the limit by itself.
+  claim result.black >= min(color.black, limit)
+
+  // No more ink is taken away than the paper needs, apart from rounding.
+  claim ink_on_paper(result) >= min(ink_on_paper(color), limit - 2)
+
+  // A neutral gray gets no tint.
+  claim if color.cyan == color.magenta == color.yellow {
+    result.cyan == result.magenta == result.yellow
+  }
+
+  reduce(color, limit)
+}
+
+pub proof fn limiting_again_changes_nothing(color: Color, limit: Limit) {
+  claim limit_color(limit_color(color, limit), limit) == limit_color(color, limit)
+}
+
+// Black keeps its place, and the colored inks share what room is left, in proportion.
+fn reduce(color: Color, limit: Limit) -> Color {
+  if color.total() <= limit { return color }
+  if color.black >= limit { return cmyk(0, 0, 0, limit) }
+
+  room = limit - color.black
+  wanted = color.colored()
+  cyan = share(color.cyan, room, wanted)
+  magenta = share(color.magenta, room, wanted)
+  yellow = share(color.yellow, room, wanted)
+  spare_units = room - cyan.units - magenta.units - yellow.units
+  prove spare_units * wanted == cyan.remainder + magenta.remainder + yellow.remainder
+  prove 0 <= spare_units <= 2
+
+  Color {
+    cyan: cyan.rounded(magenta, yellow, spare_units),
+    magenta: magenta.rounded(yellow, cyan, spare_units),
+    yellow: yellow.rounded(cyan, magenta, spare_units),
+    black: color.black,
+  }
+}
+
+// One ink's share of the room, before it's rounded.
+data Share { units: Int, remainder: Int }
+
+// Returns what an ink gets when the inks want more than there's room for.
+fn share(ink: Amount, room: Limit, wanted: Int) -> Share {
+  require room < wanted
+  claim result.units * wanted + result.remainder == ink * room
+  claim 0 <= result.remainder < wanted
+  claim if ink == 0 { result.units == 0 and result.remainder == 0 } else { 0 <= result.units < ink }
+
+  Share { units: ink * room / wanted, remainder: ink * room % wanted }
+}
+
+// The units that rounding down would lose go to the inks with the largest remainders. Inks that tie
+// all get a unit or all go without, since favoring one would tint a gray.
+fn Share.rounded(self, second: Share, third: Share, spare_units: Int) -> Int {
+  rank = [self, second, third].count(each => each.remainder >= @remainder)
+  if rank <= spare_units { @units + 1 } else { @units }
+}
