@@ -17,3 +17,13 @@ pub fn cmyk(cyan: Amount, magenta: Amount, yellow: Amount, black: Amount) -> Col
 pub fn Color.colored(self) -> Int { @cyan + @magenta + @yellow }
 
 pub fn Color.total(self) -> Int { @colored() + @black }
+
+// Returns how much of each colored ink only goes to mix gray with the other two.
+pub fn Color.gray(self) -> Amount { min(@cyan, min(@magenta, @yellow)) }
+
+// Returns the amount that's `step` out of `steps` along a straight line. Halves round up.
+pub fn between(from: Amount, to: Amount, step: Amount, steps: Amount) -> Amount {
+  require step <= steps and steps > 0
+
+  (from * (steps - step) + to * step + steps / 2) / steps
+}
