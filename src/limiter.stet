@@ -1,13 +1,18 @@
-// The new limiter.
-import ./inks { Amount, Color, Limit, cmyk }
+// The new limiter. It first trades mixed color for black, and then reduces what remains.
+import ./inks { Amount, Color, Limit, cmyk, solid }
+import ./trade_table { TradeTable }
 
 // Claims add up the inks for themselves, so that a slip in Color.total can't hide in them.
 spec fn ink_on_paper(color: Color) -> Int {
   color.cyan + color.magenta + color.yellow + color.black
 }
 
+spec fn allowed_trade(color: Color, trades: TradeTable) -> Int {
+  trades.most_traded(min(color.cyan, min(color.magenta, color.yellow)))
+}
+
 // Returns the color to print on a paper that absorbs `limit`.
-pub fn limit_color(color: Color, limit: Limit) -> Color {
+pub fn limit_color(color: Color, limit: Limit, trades: TradeTable) -> Color {
   claim never panics
   claim ink_on_paper(result) <= limit
   claim if ink_on_paper(color) <= limit { result == color }
@@ -28,11 +33,39 @@ pub fn limit_color(color: Color, limit: Limit) -> Color {
     result.cyan == result.magenta == result.yellow
   }
 
-  reduce(color, limit)
+  // Black gains no more than the table allows. The colored inks all lose the same amount, as in a
+  // trade, until it has gained all that it can.
+  spec most_black = min(color.black + allowed_trade(color, trades), min(solid, limit))
+  spec lost = color.cyan - result.cyan
+  claim result.black <= most_black
+  claim if result.black < most_black {
+    result == cmyk(color.cyan - lost, color.magenta - lost, color.yellow - lost, color.black + lost)
+  }
+
+  reduce(trade(color, limit, trades), limit)
 }
 
-pub proof fn limiting_again_changes_nothing(color: Color, limit: Limit) {
-  claim limit_color(limit_color(color, limit), limit) == limit_color(color, limit)
+pub proof fn limiting_again_changes_nothing(color: Color, limit: Limit, trades: TradeTable) {
+  claim limit_color(limit_color(color, limit, trades), limit, trades)
+    == limit_color(color, limit, trades)
+}
+
+// Trades only as much as the paper needs. The table's whole amount would make a color that's just
+// over the limit jump away from its neighbor that's just within it.
+fn trade(color: Color, limit: Limit, trades: TradeTable) -> Color {
+  excess = color.total() - limit
+  if excess <= 0 { return color }
+
+  // Each unit that's traded saves two of ink, or three once black is solid and can't take it.
+  black_room = solid - color.black
+  needed = min(excess.ceil_div(2), (excess + black_room).ceil_div(3))
+  traded = min(needed, trades.most_traded(color.gray()))
+  Color {
+    cyan: color.cyan - traded,
+    magenta: color.magenta - traded,
+    yellow: color.yellow - traded,
+    black: color.black + min(traded, black_room),
+  }
 }
 
 // Black keeps its place, and the colored inks share what room is left, in proportion.
