@@ -1,4 +1,6 @@
 // The new limiter. It first trades mixed color for black, and then reduces what remains.
+part smoothness
+
 import ./inks { Amount, Color, Limit, cmyk, solid }
 import ./trade_table { TradeTable }
 
@@ -70,6 +72,10 @@ fn trade(color: Color, limit: Limit, trades: TradeTable) -> Color {
 
 // Black keeps its place, and the colored inks share what room is left, in proportion.
 fn reduce(color: Color, limit: Limit) -> Color {
+  claim is_fair_share(result.cyan, demand_of(color.cyan, color, limit))
+  claim is_fair_share(result.magenta, demand_of(color.magenta, color, limit))
+  claim is_fair_share(result.yellow, demand_of(color.yellow, color, limit))
+
   if color.total() <= limit { return color }
   if color.black >= limit { return cmyk(0, 0, 0, limit) }
 

@@ -93,3 +93,8 @@ test "it matches a slow model on a grid of colors" {
     }
   }
 }
+
+test "the gradient that the old limiter bands has no band" {
+  expect limit_color(cmyk(128, 128, 128, 255), 612, full_trade()) == cmyk(119, 119, 119, 255)
+  expect limit_color(cmyk(129, 128, 128, 255), 612, full_trade()) == cmyk(119, 118, 118, 255)
+}
