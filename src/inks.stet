@@ -27,3 +27,5 @@ pub fn between(from: Amount, to: Amount, step: Amount, steps: Amount) -> Amount 
 
   (from * (steps - step) + to * step + steps / 2) / steps
 }
+
+pub fn parse_amount(digits: [u8]) -> Amount? { Amount.of(try digits.parse_digits(10)) }

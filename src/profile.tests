@@ -1,0 +1,46 @@
+const trades = "trade 0 0\ntrade 255 255\n"
+
+fn mistake_in(text: Str) -> (Int?, Text) {
+  _ = parse(text) catch mistake { return (mistake.line_number, "{mistake.message}") }
+  (none, "no mistake")
+}
+
+test "papers and trades are read, among comments and blank lines" {
+  profile = parse(
+    "\u{feff}# An inkjet\r\npaper plain 240%\r\n\r\ntrade 0 0\r\n"
+      + "\tpaper  film  500 # thin\ntrade 100 0\ntrade 255 155"
+  )
+  expect profile.papers == [Paper { name: "plain", limit: 612 }, Paper { name: "film", limit: 500 }]
+  expect profile.trades.most_traded(100) == 0 and profile.trades.most_traded(130) == 30
+}
+
+test "a percentage rounds down" {
+  expect ["0%", "101%", "399%", "400%", "1020"].map(word => parse_limit(word))
+    == [0, 257, 1017, 1020, 1020]
+}
+
+test "a limit that's out of range or isn't a whole number is refused" {
+  limit = each("401%", "1021", "-1", "+5", "2.5", "%", "5%%", "99999999999999999999999")
+  expect mistake_in("{trades}paper plain {limit}")
+    == (3, "a limit is a whole number from 0 to 1020, or from 0% to 400%")
+}
+
+test "a mistake is reported with its line" {
+  expect mistake_in("\npaper plain") == (2, "expected `paper NAME LIMIT` or `trade GRAY BLACK`")
+  expect mistake_in("paper a 1\npaper a 2") == (2, "there's already a paper with this name")
+  expect mistake_in("trade 0 0\ntrade 256 0")
+    == (2, "a trade's amounts are whole numbers from 0 to 255")
+  expect mistake_in("trade 0 0\ntrade 9 10") == (2, "a trade can't take more gray than there is")
+}
+
+test "a profile needs a paper and a whole table" {
+  expect mistake_in(trades) == (none, "there's no paper")
+  expect mistake_in("paper a 1\ntrade 0 0") == (none, "the trade table has to end at gray 255")
+}
+
+test "damage gives a profile or a mistake, and never a panic" (position: u16, new_byte: u8?) {
+  var input = concat(["paper a 240% # b\npaper b 612\n", trades])
+  index = Int(position) % input.size
+  if new_byte is some(byte) { input[index] = byte } else { input.truncate(index) }
+  _ = mistake_in(input.utf8_lossy())
+}
