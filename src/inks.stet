@@ -29,3 +29,15 @@ pub fn between(from: Amount, to: Amount, step: Amount, steps: Amount) -> Amount 
 }
 
 pub fn parse_amount(digits: [u8]) -> Amount? { Amount.of(try digits.parse_digits(10)) }
+
+// A color is written as C,M,Y,K.
+pub Color is Shown {
+  fn text(self) -> Text { "{@cyan},{@magenta},{@yellow},{@black}" }
+}
+
+pub fn parse_color(text: [u8]) -> Color? {
+  [cyan, magenta, yellow, black] =
+    text.split(',').map(part => parse_amount(part.trim())) else return none
+
+  cmyk(try cyan, try magenta, try yellow, try black)
+}
