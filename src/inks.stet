@@ -41,3 +41,11 @@ pub fn parse_color(text: [u8]) -> Color? {
 
   cmyk(try cyan, try magenta, try yellow, try black)
 }
+
+// Returns the largest difference in any one ink.
+pub fn distance(a: Color, b: Color) -> Amount {
+  max(
+    max((a.cyan - b.cyan).abs(), (a.magenta - b.magenta).abs()),
+    max((a.yellow - b.yellow).abs(), (a.black - b.black).abs()),
+  )
+}

@@ -4,17 +4,26 @@ import io
 import ./inks { Color }
 import ./limiter
 import ./profile { Paper, Profile }
+import ./ramps { NamedRamp, Ramp }
+import ./report
 
 // Limits the total ink in CMYK colors, and compares the results with the driver's old limiter.
 type Command =
-  | limit(profile: cli.File, LimitOptions)  // print each color as the new limiter leaves it
+  | limit(profile: cli.File, LimitOptions)      // print each color as the new limiter leaves it
+  | compare(profile: cli.File, CompareOptions)  // report each limiter's largest jumps
 
 data LimitOptions {
   paper: Text,        // one of the profile's papers
   colors: cli.File?,  // a C,M,Y,K on each line (default: standard input)
 }
 
+data CompareOptions {
+  paper: Text?,       // one of the profile's papers (default: each of them)
+  ramps: List<Ramp>,  // a ramp to use in place of the standard ones, as C,M,Y,K:C,M,Y,K
+}
+
 Command is cli.Cli
+CompareOptions is cli.Cli { paper as "--paper NAME", ramps as "--ramp FROM:TO" }
 LimitOptions is cli.Cli { paper as "--paper NAME", colors as "--colors FILE" }
 
 type Failure = bad_file(LogLine) | unknown_paper(LogLine)
@@ -31,6 +40,10 @@ fn find_paper(papers: [Paper], name: Str) -> Paper {
     names = papers.map(paper => paper.name).join(", ")
     fail Failure.unknown_paper("there's no paper named {name}, only {names}")
   }
+}
+
+fn chosen_papers(printer: Profile, name: Text?) -> List<Paper> {
+  if name is some(only) { [find_paper(printer.papers, only)] } else { printer.papers }
 }
 
 // Reads standard input if there's no file.
@@ -55,9 +68,21 @@ fn limit_colors(printer: Profile, options: LimitOptions) {
   }))
 }
 
+fn compare(printer: Profile, options: CompareOptions) {
+  own_ramps = options.ramps.map(ramp => NamedRamp { name: "{ramp}", ramp })
+  chosen_ramps = if own_ramps.is_empty() { ramps.standard } else { own_ramps }
+  sections = chosen_papers(printer, options.paper).map(paper => {
+    jumps = chosen_ramps.map(each => (each.name, each.ramp.jumps(paper.limit, printer.trades)))
+    report.heading(paper) + report.jump_table(jumps)
+  })
+
+  io.with_stdout(add => add(sections.join("\n")))
+}
+
 fn run(command: Command) {
   match command {
     :limit(file, options) => limit_colors(read_profile(file), options)
+    :compare(file, options) => compare(read_profile(file), options)
   }
 }
 

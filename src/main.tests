@@ -56,3 +56,28 @@ test "a reader that goes away ends the tool with 141" with scenarios {
     expect process.wait_for_exit(1m) == 141
   })
 }
+
+const banded_ramp = "--ramp 125,128,128,255:131,128,128,255"
+
+test "compare reports the jumps on a ramp of the user's" with scenarios {
+  expected = """
+    == matte, limit 612 ==
+    Largest jump in one ink          old  at               new  at
+    125,128,128,255:131,128,128,255   12  129,128,128,255    1  -
+
+    """
+  with_tool(() => {
+    expect run_command("compare printer --paper matte {banded_ramp}")
+      == CommandResult { stdout: expected }
+    expect run_command("compare printer --ramp 1,2,3,4").stderr.contains("must be two colors")
+  })
+}
+
+test "compare covers every paper and the standard ramps by default" with scenarios {
+  with_tool(() => {
+    output = run_command("compare printer").stdout
+    expect output.lines().filter(line => line.starts_with("=="))
+      == ["== plain, limit 510 ==", "== matte, limit 612 =="]
+    for each in ramps.standard { expect output.count(each.name) == 2 }
+  })
+}
