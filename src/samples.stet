@@ -1,0 +1,79 @@
+// Runs both limiters on sampled colors, and adds up how they differ.
+import ./inks { Amount, Color, Limit, cmyk, distance, solid }
+import ./limiter
+import ./old_limiter
+import ./trade_table { TradeTable }
+
+pub type Step = Int where 1 <= it <= solid, "must be from 1 to 255"
+
+// Solid ink is always included, since the limiters have the most to do there.
+fn levels(step: Step) -> List<Amount> {
+  var amounts = List<Amount>()
+  for amount in 0..solid by step { amounts.push(amount) }
+  amounts.push(solid)
+  amounts
+}
+
+// Visits every combination of the four inks, at every `step`th amount.
+pub fn each_on_grid<E>(step: Step, visit: fn(Color) fails E) {
+  amounts = levels(step)
+  for cyan in amounts {
+    for magenta in amounts {
+      for yellow in amounts {
+        for black in amounts { visit(cmyk(cyan, magenta, yellow, black)) }
+      }
+    }
+  }
+}
+
+// A color, and how each limiter prints it.
+pub data Outcome { color: Color, by_old: Color, by_new: Color }
+
+pub fn Outcome.difference(self) -> Amount {
+  claim (result == 0) == (@by_old == @by_new)
+
+  distance(@by_old, @by_new)
+}
+
+pub fn outcomes(colors: [Color], limit: Limit, trades: TradeTable) -> List<Outcome> {
+  by_old = old_limiter.limit_all(colors, limit)
+  List.filled_by(colors.size, at => Outcome {
+    color: colors[at],
+    by_old: by_old[at],
+    by_new: limiter.limit_color(colors[at], limit, trades),
+  })
+}
+
+pub data InkUse { colored: Int = 0, black: Int = 0 }
+
+fn InkUse.add(edit self, color: Color) {
+  @colored += color.colored()
+  @black += color.black
+}
+
+pub fn InkUse.total(self) -> Int { @colored + @black }
+
+pub data Tally {
+  sampled: Int = 0,
+  over_limit: Int = 0,
+  changed: Int = 0,
+  most_changed: Outcome? = none,  // the first, if several tie
+  unlimited: InkUse = InkUse {},
+  by_old: InkUse = InkUse {},
+  by_new: InkUse = InkUse {},
+}
+
+pub fn Tally.add_all(edit self, colors: [Color], limit: Limit, trades: TradeTable) {
+  for outcome in outcomes(colors, limit, trades) {
+    @sampled += 1
+    if outcome.color.total() > limit { @over_limit += 1 }
+
+    difference = outcome.difference()
+    if difference > 0 { @changed += 1 }
+    if difference > (@most_changed?.difference() else 0) { @most_changed = outcome }
+
+    @unlimited.add(outcome.color)
+    @by_old.add(outcome.by_old)
+    @by_new.add(outcome.by_new)
+  }
+}

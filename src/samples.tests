@@ -1,0 +1,48 @@
+import ./helpers { table_of }
+
+expect levels(255) == [0, 255] and levels(100) == [0, 100, 200, 255]
+expect levels(85) == [0, 85, 170, 255] and levels(1).size == 256
+
+test "the grid has each combination once" {
+  var seen = Set<Color>(), visits = 0
+  each_on_grid(100, color => {
+    seen.add(color)
+    visits += 1
+  })
+
+  expect visits == 256 and seen.size == 256 and seen.has(cmyk(0, 100, 200, 255))
+}
+
+test "a tally counts the colors and their ink" {
+  colors = [cmyk(255, 255, 102, 0), cmyk(255, 255, 255, 255), cmyk(250, 200, 150, 100)]
+  var tally = Tally {}
+  tally.add_all(colors, 612, table_of([(0, 0), (255, 255)]))
+  expect tally == Tally {
+    sampled: 3,
+    over_limit: 2,
+    changed: 2,
+    most_changed: Outcome {
+      color: cmyk(255, 255, 255, 255),
+      by_old: cmyk(152, 152, 152, 152),
+      by_new: cmyk(119, 119, 119, 255),
+    },
+    unlimited: InkUse { colored: 612 + 765 + 600, black: 255 + 100 },
+    by_old: InkUse { colored: 612 + 456 + 519, black: 152 + 86 },
+    by_new: InkUse { colored: 612 + 357 + 468, black: 255 + 144 },
+  }
+}
+
+test "a color that both limiters cut alike isn't a change" {
+  var tally = Tally {}
+  tally.add_all([cmyk(9, 9, 9, 9)], 0, table_of([(0, 0), (255, 255)]))
+  expect tally.over_limit == 1 and tally.changed == 0 and tally.most_changed is none
+}
+
+test "batches don't affect a tally" (first: List<Color>, second: List<Color>, limit: Limit) {
+  trades = table_of([(0, 0), (255, 200)])
+  var whole = Tally {}, in_parts = Tally {}
+  whole.add_all(first + second, limit, trades)
+  in_parts.add_all(first, limit, trades)
+  in_parts.add_all(second, limit, trades)
+  expect whole == in_parts
+}
