@@ -6,11 +6,15 @@ import ./limiter
 import ./profile { Paper, Profile }
 import ./ramps { NamedRamp, Ramp }
 import ./report
+import ./samples { Step, Tally }
+
+const default_step = 15
+const batch_size = 4096  // This many colors go to the old limiter in one call.
 
 // Limits the total ink in CMYK colors, and compares the results with the driver's old limiter.
 type Command =
   | limit(profile: cli.File, LimitOptions)      // print each color as the new limiter leaves it
-  | compare(profile: cli.File, CompareOptions)  // report each limiter's largest jumps
+  | compare(profile: cli.File, CompareOptions)  // report the largest jumps and the ink saved
 
 data LimitOptions {
   paper: Text,        // one of the profile's papers
@@ -20,10 +24,16 @@ data LimitOptions {
 data CompareOptions {
   paper: Text?,       // one of the profile's papers (default: each of them)
   ramps: List<Ramp>,  // a ramp to use in place of the standard ones, as C,M,Y,K:C,M,Y,K
-}
+  step: Step?,        // sample every Nth amount of each ink (default: 15)
+  colors: cli.File?,  // sample this file's colors instead
+} where step is none or colors is none, "--step and --colors can't be used together"
 
 Command is cli.Cli
-CompareOptions is cli.Cli { paper as "--paper NAME", ramps as "--ramp FROM:TO" }
+
+CompareOptions is cli.Cli {
+  paper as "--paper NAME", ramps as "--ramp FROM:TO", step as "--step N", colors as "--colors FILE"
+}
+
 LimitOptions is cli.Cli { paper as "--paper NAME", colors as "--colors FILE" }
 
 type Failure = bad_file(LogLine) | unknown_paper(LogLine)
@@ -61,6 +71,28 @@ fn each_color<E>(file: cli.File?, visit: fn(Color) fails E) {
   })
 }
 
+fn each_sample<E>(file: cli.File?, step: Step?, visit: fn(Color) fails E) {
+  if file is none {
+    samples.each_on_grid(step else default_step, visit)
+  } else {
+    each_color(file, visit)
+  }
+}
+
+// The finest grid has over four billion colors, so the samples are never held all at once.
+fn each_batch<E>(file: cli.File?, step: Step?, visit: fn([Color]) fails E) {
+  var batch = List<Color>()
+  each_sample(file, step, color => {
+    batch.push(color)
+    if batch.size == batch_size {
+      visit(batch)
+      batch.clear()
+    }
+  })
+
+  visit(batch)
+}
+
 fn limit_colors(printer: Profile, options: LimitOptions) {
   paper = find_paper(printer.papers, options.paper)
   io.with_stdout(add => each_color(options.colors, color => {
@@ -69,14 +101,23 @@ fn limit_colors(printer: Profile, options: LimitOptions) {
 }
 
 fn compare(printer: Profile, options: CompareOptions) {
+  papers = chosen_papers(printer, options.paper)
   own_ramps = options.ramps.map(ramp => NamedRamp { name: "{ramp}", ramp })
   chosen_ramps = if own_ramps.is_empty() { ramps.standard } else { own_ramps }
-  sections = chosen_papers(printer, options.paper).map(paper => {
-    jumps = chosen_ramps.map(each => (each.name, each.ramp.jumps(paper.limit, printer.trades)))
-    report.heading(paper) + report.jump_table(jumps)
+
+  // All the papers share one pass over the samples, since a pipe can only be read once.
+  var tallies = papers.map(_ => Tally {})
+  each_batch(options.colors, options.step, colors => {
+    for at, paper in papers { tallies[at].add_all(colors, paper.limit, printer.trades) }
   })
 
-  io.with_stdout(add => add(sections.join("\n")))
+  io.with_stdout(
+    add => for at, paper in papers {
+      jumps = chosen_ramps.map(each => (each.name, each.ramp.jumps(paper.limit, printer.trades)))
+      if at > 0 { add("\n") }
+      add(report.comparison(paper, jumps, tallies[at]))
+    }
+  )
 }
 
 fn run(command: Command) {

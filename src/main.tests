@@ -59,15 +59,25 @@ test "a reader that goes away ends the tool with 141" with scenarios {
 
 const banded_ramp = "--ramp 125,128,128,255:131,128,128,255"
 
-test "compare reports the jumps on a ramp of the user's" with scenarios {
+test "compare reports on the user's own ramp and colors" with scenarios {
   expected = """
     == matte, limit 612 ==
     Largest jump in one ink          old  at               new  at
     125,128,128,255:131,128,128,255   12  129,128,128,255    1  -
 
+    Colors sampled: 3
+    Over the limit: 2
+    Printed differently: 2
+    Largest difference in one ink: 55, at 255,230,200,27 (old 212,191,166,22, new 205,180,150,77)
+
+    Ink      unlimited    old    new  saved vs unlimited  saved vs old
+    colored      1,069    935    892         177 (16.6%)     43 (4.6%)
+    black          537    521    587         -50 (-9.3%)  -66 (-12.7%)
+    all          1,606  1,456  1,479          127 (7.9%)   -23 (-1.6%)
+
     """
   with_tool(() => {
-    expect run_command("compare printer --paper matte {banded_ramp}")
+    expect run_command("compare printer --paper matte {banded_ramp} --colors swatches")
       == CommandResult { stdout: expected }
     expect run_command("compare printer --ramp 1,2,3,4").stderr.contains("must be two colors")
   })
@@ -79,5 +89,33 @@ test "compare covers every paper and the standard ramps by default" with scenari
     expect output.lines().filter(line => line.starts_with("=="))
       == ["== plain, limit 510 ==", "== matte, limit 612 =="]
     for each in ramps.standard { expect output.count(each.name) == 2 }
+    expect output.count("Colors sampled: 104,976\n") == 2
+  })
+}
+
+test "each paper gets the report that it would get alone" with scenarios {
+  with_tool(() => {
+    alone = ["plain", "matte"].map(name => run_command("compare printer --step 99 --paper {name}"))
+    expect run_command("compare printer --step 99").stdout
+      == alone.map(result => result.stdout).join("\n")
+  })
+}
+
+test "compare copes with no colors at all" with scenarios {
+  with_tool(() => {
+    write_file("empty", "")
+    output = run_command("compare printer --paper matte --colors empty").stdout
+    expect output.contains("Printed differently: 0\n\n") and not output.contains("%")
+  })
+}
+
+test "compare refuses samples that it can't take" with scenarios {
+  with_tool(() => {
+    for options in ["--step 0", "--step 256", "--step 5 --colors swatches"] {
+      expect run_command("compare printer {options}").exit_code == 2
+    }
+
+    expect run_command("compare printer --colors printer")
+      == refused(1, "printer: line 1: expected C,M,Y,K, each from 0 to 255")
   })
 }
