@@ -15,6 +15,7 @@ const batch_size = 4096  // This many colors go to the old limiter in one call.
 type Command =
   | limit(profile: cli.File, LimitOptions)      // print each color as the new limiter leaves it
   | compare(profile: cli.File, CompareOptions)  // report the largest jumps and the ink saved
+  | changes(profile: cli.File, ChangesOptions)  // list the colors that would print differently
 
 data LimitOptions {
   paper: Text,        // one of the profile's papers
@@ -28,7 +29,17 @@ data CompareOptions {
   colors: cli.File?,  // sample this file's colors instead
 } where step is none or colors is none, "--step and --colors can't be used together"
 
+data ChangesOptions {
+  paper: Text,        // one of the profile's papers
+  step: Step?,        // sample every Nth amount of each ink (default: 15)
+  colors: cli.File?,  // sample this file's colors instead
+} where step is none or colors is none, "--step and --colors can't be used together"
+
 Command is cli.Cli
+
+ChangesOptions is cli.Cli {
+  paper as "--paper NAME", step as "--step N", colors as "--colors FILE"
+}
 
 CompareOptions is cli.Cli {
   paper as "--paper NAME", ramps as "--ramp FROM:TO", step as "--step N", colors as "--colors FILE"
@@ -120,10 +131,22 @@ fn compare(printer: Profile, options: CompareOptions) {
   )
 }
 
+fn list_changes(printer: Profile, options: ChangesOptions) {
+  paper = find_paper(printer.papers, options.paper)
+  io.with_stdout(add => {
+    add(report.change_heading)
+    each_batch(options.colors, options.step, colors => {
+      outcomes = samples.outcomes(colors, paper.limit, printer.trades)
+      for change in samples.changes(outcomes) { add(report.change_line(change)) }
+    })
+  })
+}
+
 fn run(command: Command) {
   match command {
     :limit(file, options) => limit_colors(read_profile(file), options)
     :compare(file, options) => compare(read_profile(file), options)
+    :changes(file, options) => list_changes(read_profile(file), options)
   }
 }
 

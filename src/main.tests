@@ -119,3 +119,24 @@ test "compare refuses samples that it can't take" with scenarios {
       == refused(1, "printer: line 1: expected C,M,Y,K, each from 0 to 255")
   })
 }
+
+test "changes lists only the colors that would print differently" with scenarios {
+  with_tool(() => {
+    expect run_command("changes printer --paper matte --colors swatches") == CommandResult {
+      stdout: "color\told\tnew\tdifference\n"
+        + "255,230,200,27\t212,191,166,22\t205,180,150,77\t55\n"
+        + "128,128,128,255\t122,122,122,244\t119,119,119,255\t11\n",
+    }
+
+    expect run_command("changes printer --paper matte --step 5 --colors swatches").exit_code == 2
+  })
+}
+
+test "no color is lost or repeated between batches" with scenarios {
+  count = each(batch_size - 1, batch_size, batch_size + 1)
+  with_tool(() => {
+    write_file("dark", "255,255,255,255\n".repeat(count))
+    expect run_command("changes printer --paper matte --colors dark").stdout.count("\n")
+      == count + 1
+  })
+}

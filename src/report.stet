@@ -2,7 +2,7 @@
 import unicode
 import ./profile { Paper }
 import ./ramps { Jump, Jumps }
-import ./samples { Tally }
+import ./samples { Outcome, Tally }
 
 pub fn comparison(paper: Paper, ramps: [(Text, Jumps)], tally: Tally) -> Text {
   heading = "== {paper.name}, limit {paper.limit} =="
@@ -65,4 +65,10 @@ fn ink_table(tally: Tally) -> Text {
   ]
 
   unicode.format_table(rows, [:left, :right, :right, :right, :right, :right])
+}
+
+pub const change_heading = "color\told\tnew\tdifference\n"
+
+pub fn change_line(change: Outcome) -> Text {
+  "{change.color}\t{change.by_old}\t{change.by_new}\t{change.difference()}\n"
 }

@@ -44,6 +44,12 @@ pub fn outcomes(colors: [Color], limit: Limit, trades: TradeTable) -> List<Outco
   })
 }
 
+pub fn changes(compared: [Outcome]) -> List<Outcome> {
+  claim result == compared.filter(outcome => outcome.by_old != outcome.by_new)
+
+  compared.filter(outcome => outcome.difference() > 0)
+}
+
 pub data InkUse { colored: Int = 0, black: Int = 0 }
 
 fn InkUse.add(edit self, color: Color) {
