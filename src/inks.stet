@@ -44,6 +44,10 @@ pub fn parse_color(text: [u8]) -> Color? {
 
 // Returns the largest difference in any one ink.
 pub fn distance(a: Color, b: Color) -> Amount {
+  spec gaps = [a.cyan - b.cyan, a.magenta - b.magenta, a.yellow - b.yellow, a.black - b.black]
+  claim every gap in gaps { -result <= gap <= result }
+  claim gaps.has(result) or gaps.has(-result)
+
   max(
     max((a.cyan - b.cyan).abs(), (a.magenta - b.magenta).abs()),
     max((a.yellow - b.yellow).abs(), (a.black - b.black).abs()),
