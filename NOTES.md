@@ -13,3 +13,12 @@
 5. Black text stays as dark as the paper allows: black is only cut when it's over the limit by itself.
 6. A smooth gradient stays smooth, unless the supplied table has a jump of its own.
 7. The comparison tells the truth: it lists every sampled color that would print differently, and no other.
+
+## Other rules
+- A grid always includes 255, even if the step doesn't land on it.
+- If jumps or differences tie for the largest, the first is reported. A jump's place is the color that it lands on, and a jump of 1 or less has none.
+- A steep or falling trade table is accepted. `compare` shows any band that it causes on the ramps.
+- Blank lines and `#` comments in a list of colors are skipped, and aren't copied to the output.
+- A bad line in a list of colors stops the run. `limit` and `changes` may have printed earlier colors by then, so check the exit code.
+- A paper's name is one word, is matched exactly, and can't be used twice in a profile.
+- A limit above 1020 (400%) is refused, since four inks can't reach it.
