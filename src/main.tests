@@ -83,6 +83,19 @@ test "compare reports on the user's own ramp and colors" with scenarios {
   })
 }
 
+test "compare shows a band that the table makes the new limiter draw" with scenarios {
+  with_tool(() => {
+    write_file("cliff", "paper a 450\ntrade 0 0\ntrade 199 0\ntrade 200 40\ntrade 255 40\n")
+    ramps = "--ramp 190,190,190,0:210,210,210,0 --ramp 0,0,0,0:9,9,9,9"
+    expect run_command("compare cliff {ramps} --step 255").stdout.lines()[1..5] == [
+      "Largest jump in one ink      old  at             new  at",
+      "190,190,190,0:210,210,210,0    8  192,192,192,0   40  200,200,200,0",
+      "0,0,0,0:9,9,9,9                1  -                1  -",
+      "",
+    ]
+  })
+}
+
 test "compare covers every paper and the standard ramps by default" with scenarios {
   with_tool(() => {
     output = run_command("compare printer").stdout
