@@ -1,5 +1,7 @@
 // These tests run the real main on a simulated machine.
 import server/scenarios { CommandResult, run_command, start_command, write_file }
+import ./helpers { old_model, table_of }
+import ./inks { Amount, Limit, cmyk }
 
 const printer = "paper plain 200%\npaper matte 612\ntrade 0 0\ntrade 255 255\n"
 const swatches = "# text\n0,0,0,255\n\n255, 230, 200, 27  # brown\r\n128,128,128,255"
@@ -151,5 +153,60 @@ test "no color is lost or repeated between batches" with scenarios {
     write_file("dark", "255,255,255,255\n".repeat(count))
     expect run_command("changes printer --paper matte --colors dark").stdout.count("\n")
       == count + 1
+  })
+}
+
+fn grid_of(levels: [Amount]) -> List<Color> {
+  var colors = List<Color>()
+  for cyan in levels {
+    for magenta in levels {
+      for yellow in levels {
+        for black in levels { colors.push(cmyk(cyan, magenta, yellow, black)) }
+      }
+    }
+  }
+
+  colors
+}
+
+// What `changes` should print, for a table that rises in a straight line to `traded`.
+fn listing(colors: [Color], limit: Limit, traded: Amount) -> CommandResult {
+  trades = table_of([(0, 0), (255, traded)])
+  var stdout = "color\told\tnew\tdifference\n"
+  for color in colors {
+    by_old = old_model(color, limit)
+    by_new = limiter.limit_color(color, limit, trades)
+    if by_old != by_new {
+      stdout.add("{color}\t{by_old}\t{by_new}\t{inks.distance(by_old, by_new)}\n")
+    }
+  }
+
+  CommandResult { stdout }
+}
+
+test "changes and compare sample the grid that --step asks for" with scenarios {
+  grids: List<(Step, List<Amount>)> = [
+    (255, [0, 255]),
+    (254, [0, 254, 255]),
+    (100, [0, 100, 200, 255]),
+    (32, [0, 32, 64, 96, 128, 160, 192, 224, 255]),  // This one takes two batches.
+  ]
+  (step, levels) = grids[each(0..4)]
+  colors = grid_of(levels)
+  with_tool(() => {
+    expect run_command("changes printer --paper plain --step {step}") == listing(colors, 510, 255)
+
+    write_file("grid", colors.map(color => "{color}\n").join(""))
+    expect run_command("compare printer --step {step}")
+      == run_command("compare printer --colors grid")
+  })
+}
+
+test "changes agrees with a model on any colors" (colors: List<Color>, limit: Limit, traded: Amount)
+    with scenarios {
+  with_tool(() => {
+    write_file("any", "paper other 7\npaper a {limit}\ntrade 0 0\ntrade 255 {traded}\n")
+    write_file("colors", colors.map(color => "{color}\n").join(""))
+    expect run_command("changes any --paper a --colors colors") == listing(colors, limit, traded)
   })
 }
