@@ -25,7 +25,7 @@ A profile supplies the papers and the trade table, as [examples/inkjet.profile](
     out/inklimit compare examples/inkjet.profile --paper matte --ramp 0,0,0,200:255,200,90,255 --step 5
     out/inklimit changes examples/inkjet.profile --paper matte
 
-`compare` reports, for each paper, both limiters' largest jumps on seven standard ramps or on yours, how many sampled colors would print differently, and the ink that the new limiter saves. A negative saving means more ink. With the example's matte paper, the largest jump falls from 12 to 3, and colored ink by 2.3%. Total ink rises by 1.0%, because the old limiter cuts well below the limit and thins black.
+`compare` reports, for each paper, both limiters' largest jumps on seven standard ramps or on yours, how many sampled colors would print differently, and the ink that the new limiter saves. A negative saving means more ink. With the example's matte paper, the largest jump falls from 12 to 3, and colored ink by 2.3%. Total ink rises by 1.0%, because the old limiter cuts well below the limit and thins black. [examples/inkjet.report](examples/inkjet.report) is the whole report.
 
 `changes` lists each sampled color that would print differently, in columns separated by tabs: the color, its old and new results, and the largest difference in one ink.
 

@@ -5,6 +5,9 @@ import ./inks { Amount, Limit, cmyk }
 
 const printer = "paper plain 200%\npaper matte 612\ntrade 0 0\ntrade 255 255\n"
 const swatches = "# text\n0,0,0,255\n\n255, 230, 200, 27  # brown\r\n128,128,128,255"
+const example: [u8] = embed "../examples/inkjet.profile"
+const example_report: [u8] = embed "../examples/inkjet.report"
+const readme: [u8] = embed "../README.md"
 
 fn with_tool(scene: fn()) {
   scenarios.run(
@@ -208,5 +211,39 @@ test "changes agrees with a model on any colors" (colors: List<Color>, limit: Li
     write_file("any", "paper other 7\npaper a {limit}\ntrade 0 0\ntrade 255 {traded}\n")
     write_file("colors", colors.map(color => "{color}\n").join(""))
     expect run_command("changes any --paper a --colors colors") == listing(colors, limit, traded)
+  })
+}
+
+test "the example profile gives the example report" with scenarios {
+  with_tool(() => {
+    write_file("inkjet", example)
+    expect run_command("compare inkjet") == CommandResult { stdout: example_report.utf8_lossy() }
+  })
+}
+
+// Returns the largest jump in one column of the report, counting from the end of a row.
+fn largest_in(rows: [List<Str>], from_end: Int) -> Int {
+  rows.filter_map(row => row[row.size - from_end].to_int()).max() else panic("there are no jumps")
+}
+
+test "README.md's figures are those in the example report" {
+  report_text = example_report.utf8_lossy()
+  (_, some(matte)) = report_text.cut_text("== matte,") else panic("there's no matte paper")
+  rows = matte.lines().map(line => line.words().list())
+  jumps = "from {largest_in(rows[2..9], 4)} to {largest_in(rows[2..9], 2)}"
+  colored_saving = rows[16][7].trim_prefix("(").trim_suffix(")")
+  total_rise = rows[18][7].trim_prefix("(-").trim_suffix(")")
+  expect readme.contains("the largest jump falls {jumps}, and colored ink by {colored_saving}.")
+  expect readme.contains("Total ink rises by {total_rise},")
+}
+
+test "README.md's example of limit is what the tool prints" with scenarios {
+  with_tool(() => {
+    write_file("inkjet", example)
+    printed = run_command("limit inkjet --paper matte", input: "0,0,0,255\n255,230,200,27\n").stdout
+    command = `printf '0,0,0,255\n255,230,200,27\n' | out/inklimit limit examples/inkjet.profile --paper matte`
+    expect readme.contains(
+      "{command}\n" + printed.lines().map(line => "    {line}\n").join("") + "\n"
+    )
   })
 }

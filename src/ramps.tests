@@ -36,3 +36,15 @@ test "a ramp of one color has no jump" (color: Color, limit: Limit) {
 test "a gentle table leaves no jump above 5" (ramp: Ramp, limit: Limit, traded: Amount) {
   expect ramp.jumps(limit, table_of([(0, 0), (255, traded)])).by_new.size <= 5
 }
+
+test "the standard ramps lead from white, black and each pair of solid inks into the dark" {
+  expect standard.map(each => "{each.name} {each.ramp}") == [
+    "white to pure black 0,0,0,0:0,0,0,255",
+    "white to mixed black 0,0,0,0:255,255,255,0",
+    "white to all four 0,0,0,0:255,255,255,255",
+    "pure black to all four 0,0,0,255:255,255,255,255",
+    "red to all four 0,255,255,0:255,255,255,255",
+    "green to all four 255,0,255,0:255,255,255,255",
+    "blue to all four 255,255,0,0:255,255,255,255",
+  ]
+}
