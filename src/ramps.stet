@@ -56,13 +56,22 @@ pub fn Ramp.colors(self) -> List<Color> {
 // `at` is the color, before limiting, that the jump lands on.
 pub data Jump { size: Amount, at: Color }
 
-// Returns the first of the largest jumps. `printed` is what a limiter made of `colors`.
+// Whether `jump` is the first of the largest. If nothing moves, it's at the first color.
+spec fn is_largest_jump(jump: Jump, colors: [Color], printed: [Color]) -> Bool {
+  if colors.size != printed.size or colors.size == 0 { return false }
+  if any i in 1..printed.size { distance(printed[i - 1], printed[i]) > jump.size } { return false }
+  if jump.size == 0 { return jump.at == colors[0] }
+  any at in 1..printed.size {
+    distance(printed[at - 1], printed[at]) == jump.size
+      and colors[at] == jump.at
+      and every i in 1..at { distance(printed[i - 1], printed[i]) < jump.size }
+  }
+}
+
+// `printed` is what a limiter made of `colors`.
 fn largest_jump(colors: [Color], printed: [Color]) -> Jump {
   require colors.size == printed.size and colors.size > 0
-  claim every i in 1..printed.size { distance(printed[i - 1], printed[i]) <= result.size }
-  claim result.size == 0 or any i in 1..printed.size {
-    distance(printed[i - 1], printed[i]) == result.size and colors[i] == result.at
-  }
+  claim is_largest_jump(result, colors, printed)
 
   var largest = Jump { size: 0, at: colors[0] }
   for i in 1..printed.size {

@@ -28,6 +28,18 @@ test "a cliff in the table shows up as a jump" {
   expect jumps.by_new == Jump { size: 40, at: cmyk(200, 200, 200, 0) }
 }
 
+test "of jumps that tie, the first is reported" {
+  colors = Ramp { from: cmyk(0, 0, 0, 0), to: cmyk(0, 0, 0, 4) }.colors()
+  printed = [
+    cmyk(0, 0, 0, 0),
+    cmyk(2, 0, 0, 0),
+    cmyk(2, 7, 0, 0),
+    cmyk(2, 7, 7, 0),
+    cmyk(2, 0, 7, 0),
+  ]
+  expect largest_jump(colors, printed) == Jump { size: 7, at: cmyk(0, 0, 0, 2) }
+}
+
 test "a ramp of one color has no jump" (color: Color, limit: Limit) {
   jumps = Ramp { from: color, to: color }.jumps(limit, table_of([(0, 0), (255, 255)]))
   expect jumps.by_old.size == 0 and jumps.by_new.size == 0

@@ -38,6 +38,18 @@ test "a color that both limiters cut alike isn't a change" {
   expect tally.over_limit == 1 and tally.changed == 0 and tally.most_changed is none
 }
 
+test "of differences that tie, the first is kept, in one batch or across two" {
+  // These differ only in which ink is which, so both limiters treat them alike.
+  tied = [cmyk(255, 200, 100, 255), cmyk(100, 255, 200, 255), cmyk(200, 100, 255, 255)]
+  trades = table_of([(0, 0), (255, 255)])
+  split = each(0..=3)
+  var tally = Tally {}
+  tally.add_all(tied[..split], 612, trades)
+  tally.add_all(tied[split..], 612, trades)
+  expect outcomes(tied, 612, trades).map(outcome => outcome.difference()) == [68, 68, 68]
+  expect tally.most_changed?.color == tied[0]
+}
+
 test "batches don't affect a tally" (first: List<Color>, second: List<Color>, limit: Limit) {
   trades = table_of([(0, 0), (255, 200)])
   var whole = Tally {}, in_parts = Tally {}
