@@ -21,9 +21,31 @@ pub fn Color.total(self) -> Int { @colored() + @black }
 // Returns how much of each colored ink only goes to mix gray with the other two.
 pub fn Color.gray(self) -> Amount { min(@cyan, min(@magenta, @yellow)) }
 
-// Returns the amount that's `step` out of `steps` along a straight line. Halves round up.
+// Whether `amount` is the nearest whole number to the point that's `step` out of `steps` along a
+// straight line. Halves round up.
+pub spec fn is_on_line(amount: Int, from: Int, to: Int, step: Int, steps: Int) -> Bool {
+  (2 * (amount - from) - 1) * steps <= 2 * (to - from) * step < (2 * (amount - from) + 1) * steps
+}
+
+// Rounding doesn't make a line steeper than the whole number that bounds its slope.
+pub proof fn line_keeps_its_slope(
+  here: Int,
+  next: Int,
+  from: Int,
+  to: Int,
+  step: Int,
+  steps: Int,
+  slope: Int,
+) {
+  require steps > 0, (to - from).abs() <= slope * steps
+  require is_on_line(here, from, to, step, steps), is_on_line(next, from, to, step + 1, steps)
+  claim (next - here).abs() <= slope
+}
+
+// Returns the amount that's `step` out of `steps` along a straight line.
 pub fn between(from: Amount, to: Amount, step: Amount, steps: Amount) -> Amount {
   require step <= steps and steps > 0
+  claim is_on_line(result, from, to, step, steps)
 
   (from * (steps - step) + to * step + steps / 2) / steps
 }

@@ -20,3 +20,9 @@ test "a table that leaves any doubt is refused" {
   expect table_of([(0, 0), (90, 10), (80, 20)]) fails :not_rising
   expect table_of([(0, 0), (90, 91)]) fails :more_than_gray
 }
+
+test "the steepest tables are accepted, whether they rise or fall" {
+  trades = table_of([(0, 0), (253, 0), (254, 254), (255, 0)])
+  grays: List<Amount> = [253, 254, 255]
+  expect grays.map(gray => trades.most_traded(gray)) == [0, 254, 0]
+}
