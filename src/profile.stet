@@ -1,6 +1,6 @@
 // A printer's profile: its paper types and its trade table. README.md describes the file.
 import ./inks { Amount, Limit, solid }
-import ./trade_table { Draft, TradeTable }
+import ./trade_table { Draft, Row, TradeTable }
 
 pub data Paper { name: Text, limit: Limit }
 
@@ -26,7 +26,40 @@ fn limit_of(percent: Percent) -> Limit {
   percent * solid / 100
 }
 
+// The limit that a word such as 612 or 240% asks for, if four inks can reach it.
+spec fn limit_written(word: [u8]) -> Int? {
+  if word.ends_with("%") {
+    percent = try word[..word.size - 1].parse_digits(10)
+    return if percent <= 400 { percent * 255 / 100 } else { none }
+  }
+
+  sum = try word.parse_digits(10)
+  if sum <= 1020 { sum } else { none }
+}
+
+spec fn words_before_comment(line: [u8]) -> List<List<u8>> { line.cut('#').0.word_list() }
+
+spec fn row_on(line: [u8]) -> Row? {
+  words = words_before_comment(line)
+  if words.size != 3 or words[0] != "trade" { return none }
+  Row {
+    gray: try Amount.of(try words[1].parse_digits(10)),
+    traded: try Amount.of(try words[2].parse_digits(10)),
+  }
+}
+
+spec fn is_paper_line(line: [u8]) -> Bool { words_before_comment(line).first() == "paper" }
+
+spec fn is_paper_on(paper: Paper, line: [u8]) -> Bool {
+  words = words_before_comment(line)
+  words.size == 3 and paper.name == words[1] and limit_written(words[2]) == paper.limit
+}
+
+fn lines_of(text: Str) -> List<Str> { text.trim_prefix("\u{feff}").lines() }
+
 fn parse_limit(word: Str) -> Limit? {
+  claim result == limit_written(word)
+
   if word.strip_suffix("%") is some(digits) {
     return limit_of(try Percent.of(try digits.parse_digits(10)))
   }
@@ -35,6 +68,21 @@ fn parse_limit(word: Str) -> Limit? {
 }
 
 fn read_line(line: Str, edit papers: List<Paper>, edit draft: Draft) {
+  claim if succeeds {
+    draft.rows == if row_on(line) is some(row) { old draft.rows + [row] } else { old draft.rows }
+  }
+
+  claim if succeeds {
+    if is_paper_line(line) {
+      papers.last() is some(paper)
+        and papers == old papers + [paper]
+        and is_paper_on(paper, line)
+        and every earlier in old papers { earlier.name != paper.name }
+    } else {
+      papers == old papers
+    }
+  }
+
   (content, _) = line.cut('#')
   match content.words().list() {
     [] => {}
@@ -51,8 +99,25 @@ fn read_line(line: Str, edit papers: List<Paper>, edit draft: Draft) {
 }
 
 pub fn parse(text: Str) -> Profile {
+  spec lines = lines_of(text)
+  spec paper_lines = lines.filter(line => is_paper_line(line))
+  claim if succeeds {
+    result.trades.follows(lines.filter_map(line => row_on(line)))
+  }
+
+  claim if succeeds {
+    result.papers.size == paper_lines.size
+      and every at, paper in result.papers { is_paper_on(paper, paper_lines[at]) }
+  }
+
   var papers = List<Paper>(), draft = Draft.new()
-  for index, line in text.trim_prefix("\u{feff}").lines() {
+  for index, line in lines_of(text) {
+    spec done = lines[..index].filter(each => is_paper_line(each))
+
+    invariant draft.rows == lines[..index].filter_map(each => row_on(each))
+    invariant papers.size == done.size
+      and every at, paper in papers { is_paper_on(paper, done[at]) }
+
     read_line(line, edit papers, edit draft) catch e {
       message = match e {
         Problem(problem) => problem.message

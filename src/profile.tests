@@ -44,3 +44,9 @@ test "damage gives a profile or a mistake, and never a panic" (position: u16, ne
   if new_byte is some(byte) { input[index] = byte } else { input.truncate(index) }
   _ = mistake_in(input.utf8_lossy())
 }
+
+test "any limit and row are read as written" (limit: Limit, traded: Amount) {
+  profile = parse("paper a {limit}\ntrade 0 0\npaper A 0\ntrade 255 {traded}")
+  expect profile.papers == [Paper { name: "a", limit }, Paper { name: "A", limit: 0 }]
+  expect profile.trades.most_traded(255) == traded
+}
