@@ -101,8 +101,12 @@ fn read_line(line: Str, edit papers: List<Paper>, edit draft: Draft) {
 pub fn parse(text: Str) -> Profile {
   spec lines = lines_of(text)
   spec paper_lines = lines.filter(line => is_paper_line(line))
+  spec rows = lines.filter_map(line => row_on(line))
+  claim if succeeds { result.trades.follows(rows) }
   claim if succeeds {
-    result.trades.follows(lines.filter_map(line => row_on(line)))
+    every slope in 0..=solid {
+      if trade_table.rows_have_slope(rows, slope) { result.trades.has_slope(slope) }
+    }
   }
 
   claim if succeeds {
@@ -134,6 +138,12 @@ pub fn parse(text: Str) -> Profile {
 
   trades = draft.finish() catch problem {
     fail Mistake { line_number: none, message: problem.message }
+  }
+
+  prove every slope in 0..=solid {
+    if trade_table.rows_have_slope(rows, slope) { trades.has_slope(slope) }
+  } by {
+    trade_table.gentle_rows_give_a_gentle_table(trades, rows, slope)
   }
 
   Profile { papers, trades }

@@ -1,5 +1,5 @@
 // Gradients, and the jumps that a limiter leaves in them.
-import ./inks { Amount, Color, Limit, between, cmyk, distance }
+import ./inks { Amount, Color, Limit, between, cmyk, distance, is_on_line, solid }
 import ./limiter
 import ./old_limiter
 import ./trade_table { TradeTable }
@@ -36,12 +36,29 @@ pub const standard: List<NamedRamp> = [
   named("blue to all four", cmyk(255, 255, 0, 0), cmyk(255, 255, 255, 255)),
 ]
 
+// Whether each of the color's inks is `step` out of `steps` along its own straight line.
+spec fn Ramp.has_at(self, color: Color, step: Int, steps: Int) -> Bool {
+  is_on_line(color.cyan, @from.cyan, @to.cyan, step, steps)
+    and is_on_line(color.magenta, @from.magenta, @to.magenta, step, steps)
+    and is_on_line(color.yellow, @from.yellow, @to.yellow, step, steps)
+    and is_on_line(color.black, @from.black, @to.black, step, steps)
+}
+
 // Lists the colors from one end to the other. No ink moves by more than 1 in a step, so any larger
 // jump in what's printed is the limiter's doing.
 pub fn Ramp.colors(self) -> List<Color> {
+  claim result.size == distance(@from, @to) + 1 and result.first() == @from and result.last() == @to
+  claim every step in 1..result.size { @has_at(result[step], step, result.size - 1) }
+  claim every step in 1..result.size { distance(result[step - 1], result[step]) == 1 } by {
+    steps_are_neighbors(self, result[step - 1], result[step], step - 1)
+  }
+
   steps = distance(@from, @to)
   var colors: List<Color> = [@from]
   for step in 1..=steps {
+    invariant colors.size == step and colors[0] == @from
+    invariant every done in 1..colors.size { @has_at(colors[done], done, steps) }
+
     colors.push(Color {
       cyan: between(@from.cyan, @to.cyan, step, steps),
       magenta: between(@from.magenta, @to.magenta, step, steps),
@@ -85,9 +102,64 @@ fn largest_jump(colors: [Color], printed: [Color]) -> Jump {
 pub data Jumps { by_old: Jump, by_new: Jump }
 
 pub fn Ramp.jumps(self, limit: Limit, trades: TradeTable) -> Jumps {
+  claim is_largest_jump(
+    result.by_new,
+    @colors(),
+    @colors().map(color => limiter.limit_color(color, limit, trades)),
+  )
+
+  // No ramp has a band, unless the table has one of its own.
+  claim every slope in 1..=solid {
+    if trades.has_slope(slope) { result.by_new.size <= 3 + 2 * slope }
+  } by {
+    if trades.has_slope(slope) {
+      jumps_stay_small(result.by_new, @colors(), limit, trades, slope)
+    }
+  }
+
   colors = @colors()
   Jumps {
     by_old: largest_jump(colors, old_limiter.limit_all(colors, limit)),
     by_new: largest_jump(colors, colors.map(color => limiter.limit_color(color, limit, trades))),
+  }
+}
+
+proof fn steps_are_neighbors(ramp: Ramp, a: Color, b: Color, step: Int) {
+  spec steps = distance(ramp.from, ramp.to)
+
+  require steps > 0, ramp.has_at(a, step, steps), ramp.has_at(b, step + 1, steps)
+
+  claim distance(a, b) == 1
+
+  inks.line_keeps_its_slope(a.cyan, b.cyan, ramp.from.cyan, ramp.to.cyan, step, steps, 1)
+  inks.line_keeps_its_slope(
+    a.magenta,
+    b.magenta,
+    ramp.from.magenta,
+    ramp.to.magenta,
+    step,
+    steps,
+    1,
+  )
+  inks.line_keeps_its_slope(a.yellow, b.yellow, ramp.from.yellow, ramp.to.yellow, step, steps, 1)
+  inks.line_keeps_its_slope(a.black, b.black, ramp.from.black, ramp.to.black, step, steps, 1)
+}
+
+proof fn jumps_stay_small(
+  jump: Jump,
+  colors: [Color],
+  limit: Limit,
+  trades: TradeTable,
+  slope: Int,
+) {
+  spec printed = colors.map(color => limiter.limit_color(color, limit, trades))
+
+  require slope >= 1, trades.has_slope(slope), is_largest_jump(jump, colors, printed)
+  require every i in 1..colors.size { distance(colors[i - 1], colors[i]) <= 1 }
+
+  claim jump.size <= 3 + 2 * slope
+
+  prove every i in 1..colors.size { distance(printed[i - 1], printed[i]) <= 3 + 2 * slope } by {
+    limiter.gentle_table_draws_no_band(colors[i - 1], colors[i], limit, trades, slope)
   }
 }

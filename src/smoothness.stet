@@ -36,6 +36,20 @@ pub proof fn neighbors_stay_close(a: Color, b: Color, limit: Limit, trades: Trad
   colored_inks_rise_little(b, a, limit, trades, table_step)
 }
 
+// The same, for a table that moves by at most `slope` from each gray to the next.
+pub proof fn gentle_table_draws_no_band(
+  a: Color,
+  b: Color,
+  limit: Limit,
+  trades: TradeTable,
+  slope: Int,
+) {
+  require inks.distance(a, b) <= 1, slope >= 1, trades.has_slope(slope)
+  claim inks.distance(limit_color(a, limit, trades), limit_color(b, limit, trades)) <= 3 + 2 * slope
+
+  neighbors_stay_close(a, b, limit, trades)
+}
+
 proof fn colored_inks_rise_little(
   a: Color,
   b: Color,
