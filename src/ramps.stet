@@ -102,6 +102,10 @@ fn largest_jump(colors: [Color], printed: [Color]) -> Jump {
 pub data Jumps { by_old: Jump, by_new: Jump }
 
 pub fn Ramp.jumps(self, limit: Limit, trades: TradeTable) -> Jumps {
+  claim any old_limiter.limit_all(sent, asked) returned by_old {
+    sent == @colors() and asked == limit and is_largest_jump(result.by_old, sent, by_old)
+  }
+
   claim is_largest_jump(
     result.by_new,
     @colors(),

@@ -36,6 +36,15 @@ pub fn Outcome.difference(self) -> Amount {
 }
 
 pub fn outcomes(colors: [Color], limit: Limit, trades: TradeTable) -> List<Outcome> {
+  claim result.map(outcome => outcome.color) == colors
+  claim every outcome in result {
+    outcome.by_new == limiter.limit_color(outcome.color, limit, trades)
+  }
+
+  claim any old_limiter.limit_all(sent, asked) returned by_old {
+    sent == colors and asked == limit and result.map(outcome => outcome.by_old) == by_old
+  }
+
   by_old = old_limiter.limit_all(colors, limit)
   List.filled_by(colors.size, at => Outcome {
     color: colors[at],
