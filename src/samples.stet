@@ -76,19 +76,57 @@ pub data Tally {
   unlimited: InkUse = InkUse {},
   by_old: InkUse = InkUse {},
   by_new: InkUse = InkUse {},
+  compared: ProofOnly<List<Outcome>> = proof_only([]),
+}
+
+spec fn colored_ink(color: Color) -> Int { color.cyan + color.magenta + color.yellow }
+
+spec fn gap(outcome: Outcome) -> Int { distance(outcome.by_old, outcome.by_new) }
+
+spec fn is_most_changed(most: Outcome?, compared: [Outcome]) -> Bool {
+  chosen = most else return every outcome in compared { outcome.by_old == outcome.by_new }
+  chosen.by_old != chosen.by_new
+    and (every outcome in compared { gap(outcome) <= gap(chosen) })
+    and compared.first_where(outcome => gap(outcome) == gap(chosen)) == chosen
+}
+
+// Whether every figure is right for the outcomes that the tally has been given.
+pub spec fn Tally.adds_up(self, limit: Limit) -> Bool {
+  @sampled == @compared.size
+    and @over_limit == @compared.count(each => colored_ink(each.color) + each.color.black > limit)
+    and @changed == @compared.count(each => each.by_old != each.by_new)
+    and is_most_changed(@most_changed, @compared)
+    and @unlimited.colored == @compared.sum(each => colored_ink(each.color))
+    and @unlimited.black == @compared.sum(each => each.color.black)
+    and @by_old.colored == @compared.sum(each => colored_ink(each.by_old))
+    and @by_old.black == @compared.sum(each => each.by_old.black)
+    and @by_new.colored == @compared.sum(each => colored_ink(each.by_new))
+    and @by_new.black == @compared.sum(each => each.by_new.black)
+}
+
+fn Tally.add(edit self, outcome: Outcome, limit: Limit) {
+  claim @compared == old @compared + [outcome]
+  claim if (old self).adds_up(limit) { @adds_up(limit) }
+
+  @sampled += 1
+  if outcome.color.total() > limit { @over_limit += 1 }
+
+  difference = outcome.difference()
+  if difference > 0 { @changed += 1 }
+  if difference > (@most_changed?.difference() else 0) { @most_changed = outcome }
+
+  @unlimited.add(outcome.color)
+  @by_old.add(outcome.by_old)
+  @by_new.add(outcome.by_new)
+  @compared = proof_only(@compared + [outcome])
 }
 
 pub fn Tally.add_all(edit self, colors: [Color], limit: Limit, trades: TradeTable) {
-  for outcome in outcomes(colors, limit, trades) {
-    @sampled += 1
-    if outcome.color.total() > limit { @over_limit += 1 }
-
-    difference = outcome.difference()
-    if difference > 0 { @changed += 1 }
-    if difference > (@most_changed?.difference() else 0) { @most_changed = outcome }
-
-    @unlimited.add(outcome.color)
-    @by_old.add(outcome.by_old)
-    @by_new.add(outcome.by_new)
+  claim any outcomes(sent, asked, used) returned batch {
+    sent == colors and asked == limit and used == trades and @compared == old @compared + batch
   }
+
+  claim if (old self).adds_up(limit) { @adds_up(limit) }
+
+  for outcome in outcomes(colors, limit, trades) { @add(outcome, limit) }
 }

@@ -13,11 +13,18 @@ test "the grid has each combination once" {
   expect visits == 256 and seen.size == 256 and seen.has(cmyk(0, 100, 200, 255))
 }
 
+// A tally has no `==`, since it has a field that only proofs use.
+fn figures(tally: Tally) -> (Int, Int, Int, Outcome?, InkUse, InkUse, InkUse) {
+  Tally { sampled, over_limit, changed, most_changed, unlimited, by_old, by_new, compared: _ } =
+    tally
+  (sampled, over_limit, changed, most_changed, unlimited, by_old, by_new)
+}
+
 test "a tally counts the colors and their ink" {
   colors = [cmyk(255, 255, 102, 0), cmyk(255, 255, 255, 255), cmyk(250, 200, 150, 100)]
   var tally = Tally {}
   tally.add_all(colors, 612, table_of([(0, 0), (255, 255)]))
-  expect tally == Tally {
+  expect figures(tally) == figures(Tally {
     sampled: 3,
     over_limit: 2,
     changed: 2,
@@ -29,7 +36,7 @@ test "a tally counts the colors and their ink" {
     unlimited: InkUse { colored: 612 + 765 + 600, black: 255 + 100 },
     by_old: InkUse { colored: 612 + 456 + 519, black: 152 + 86 },
     by_new: InkUse { colored: 612 + 357 + 468, black: 255 + 144 },
-  }
+  })
 }
 
 test "a color that both limiters cut alike isn't a change" {
@@ -56,5 +63,5 @@ test "batches don't affect a tally" (first: List<Color>, second: List<Color>, li
   whole.add_all(first + second, limit, trades)
   in_parts.add_all(first, limit, trades)
   in_parts.add_all(second, limit, trades)
-  expect whole == in_parts
+  expect figures(whole) == figures(in_parts)
 }
