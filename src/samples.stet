@@ -1,4 +1,6 @@
 // Runs both limiters on sampled colors, and adds up how they differ.
+part grid_proof
+
 import ./inks { Amount, Color, Limit, cmyk, distance, solid }
 import ./limiter
 import ./old_limiter
@@ -7,20 +9,53 @@ import ./trade_table { TradeTable }
 pub type Step = Int where 1 <= it <= solid, "must be from 1 to 255"
 
 // Solid ink is always included, since the limiters have the most to do there.
-fn levels(step: Step) -> List<Amount> {
-  var amounts = List<Amount>()
-  for amount in 0..solid by step { amounts.push(amount) }
-  amounts.push(solid)
-  amounts
+spec fn is_level(amount: Int, step: Step) -> Bool { amount % step == 0 or amount == 255 }
+
+pub spec fn is_on_grid(color: Color, step: Step) -> Bool {
+  is_level(color.cyan, step)
+    and is_level(color.magenta, step)
+    and is_level(color.yellow, step)
+    and is_level(color.black, step)
 }
+
+fn levels(step: Step) -> List<Amount> {
+  claim every amount: Amount { result.count_of(amount) == Int(is_level(amount, step)) }
+
+  List
+    .filled_by(solid + 1, amount => Amount(amount))
+    .filter(amount => amount % step == 0 or amount == solid)
+}
+
+// Every sample passes through here, so that claims can speak of them.
+pub fn take_sample<E>(color: Color, visit: fn(Color) fails E) -> Color {
+  visit(color)
+  color
+}
+
+pub spec fn taken() -> [Color] { take_sample.calls.filter_map(call => call.result) }
 
 // Visits every combination of the four inks, at every `step`th amount.
 pub fn each_on_grid<E>(step: Step, visit: fn(Color) fails E) {
+  claim if succeeds { taken() == grid(step) }
+
   amounts = levels(step)
-  for cyan in amounts {
-    for magenta in amounts {
-      for yellow in amounts {
-        for black in amounts { visit(cmyk(cyan, magenta, yellow, black)) }
+  for c, cyan in amounts {
+    invariant taken() == cubes(amounts, amounts[..c])
+
+    spec before_cube = taken()
+    for m, magenta in amounts {
+      invariant taken() == before_cube + planes(amounts, cyan, amounts[..m])
+
+      spec before_plane = taken()
+      for y, yellow in amounts {
+        invariant taken() == before_plane + lines(amounts, cyan, magenta, amounts[..y])
+
+        spec before_line = taken()
+        for k, black in amounts {
+          invariant taken() == before_line + points(cyan, magenta, yellow, amounts[..k])
+
+          _ = take_sample(cmyk(cyan, magenta, yellow, black), visit)
+        }
       }
     }
   }
