@@ -1,6 +1,7 @@
 // inklimit: reads the command line and the files, and prints the results.
 import cli
 import io
+import ./batches { Batch }
 import ./inks { Color }
 import ./limiter
 import ./profile { Paper, Profile }
@@ -9,7 +10,6 @@ import ./report
 import ./samples { Step, Tally }
 
 const default_step = 15
-const batch_size = 4096  // This many colors go to the old limiter in one call.
 
 // Limits the total ink in CMYK colors, and compares the results with the driver's old limiter.
 type Command =
@@ -82,26 +82,16 @@ fn each_color<E>(file: cli.File?, visit: fn(Color) fails E) {
   })
 }
 
-fn each_sample<E>(file: cli.File?, step: Step?, visit: fn(Color) fails E) {
+fn each_batch<E>(file: cli.File?, step: Step?, visit: fn([Color]) fails E) {
+  claim if succeeds and file is none { batches.handed_over() == samples.grid(step else 15) }
+
   if file is none {
     samples.each_on_grid(step else default_step, visit)
   } else {
-    each_color(file, visit)
+    var batch = Batch.new()
+    each_color(file, color => batch.add(color, visit))
+    batch.finish(visit)
   }
-}
-
-// The finest grid has over four billion colors, so the samples are never held all at once.
-fn each_batch<E>(file: cli.File?, step: Step?, visit: fn([Color]) fails E) {
-  var batch = List<Color>()
-  each_sample(file, step, color => {
-    batch.push(color)
-    if batch.size == batch_size {
-      visit(batch)
-      batch.clear()
-    }
-  })
-
-  visit(batch)
 }
 
 fn limit_colors(printer: Profile, options: LimitOptions) {

@@ -151,7 +151,7 @@ test "changes lists only the colors that would print differently" with scenarios
 }
 
 test "no color is lost or repeated between batches" with scenarios {
-  count = each(batch_size - 1, batch_size, batch_size + 1)
+  count = each(batches.full_size - 1, batches.full_size, batches.full_size + 1)
   with_tool(() => {
     write_file("dark", "255,255,255,255\n".repeat(count))
     expect run_command("changes printer --paper matte --colors dark").stdout.count("\n")

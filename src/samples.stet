@@ -1,6 +1,7 @@
 // Runs both limiters on sampled colors, and adds up how they differ.
 part grid_proof
 
+import ./batches { Batch, handed_over }
 import ./inks { Amount, Color, Limit, cmyk, distance, solid }
 import ./limiter
 import ./old_limiter
@@ -26,39 +27,36 @@ fn levels(step: Step) -> List<Amount> {
     .filter(amount => amount % step == 0 or amount == solid)
 }
 
-// Every sample passes through here, so that claims can speak of them.
-pub fn take_sample<E>(color: Color, visit: fn(Color) fails E) -> Color {
-  visit(color)
-  color
-}
-
-pub spec fn taken() -> [Color] { take_sample.calls.filter_map(call => call.result) }
-
-// Visits every combination of the four inks, at every `step`th amount.
-pub fn each_on_grid<E>(step: Step, visit: fn(Color) fails E) {
-  claim if succeeds { taken() == grid(step) }
+// Visits every combination of the four inks, at every `step`th amount, a batch at a time.
+pub fn each_on_grid<E>(step: Step, visit: fn([Color]) fails E) {
+  claim if succeeds { handed_over() == grid(step) }
 
   amounts = levels(step)
+  var batch = Batch.new()
   for c, cyan in amounts {
-    invariant taken() == cubes(amounts, amounts[..c])
+    invariant handed_over() + batch.waiting == cubes(amounts, amounts[..c])
 
-    spec before_cube = taken()
+    spec before_cube = handed_over() + batch.waiting
     for m, magenta in amounts {
-      invariant taken() == before_cube + planes(amounts, cyan, amounts[..m])
+      invariant handed_over() + batch.waiting == before_cube + planes(amounts, cyan, amounts[..m])
 
-      spec before_plane = taken()
+      spec before_plane = handed_over() + batch.waiting
       for y, yellow in amounts {
-        invariant taken() == before_plane + lines(amounts, cyan, magenta, amounts[..y])
+        invariant handed_over() + batch.waiting
+          == before_plane + lines(amounts, cyan, magenta, amounts[..y])
 
-        spec before_line = taken()
+        spec before_line = handed_over() + batch.waiting
         for k, black in amounts {
-          invariant taken() == before_line + points(cyan, magenta, yellow, amounts[..k])
+          invariant handed_over() + batch.waiting
+            == before_line + points(cyan, magenta, yellow, amounts[..k])
 
-          _ = take_sample(cmyk(cyan, magenta, yellow, black), visit)
+          batch.add(cmyk(cyan, magenta, yellow, black), visit)
         }
       }
     }
   }
+
+  batch.finish(visit)
 }
 
 // A color, and how each limiter prints it.

@@ -5,9 +5,9 @@ expect levels(85) == [0, 85, 170, 255] and levels(1).size == 256
 
 test "the grid has each combination once" {
   var seen = Set<Color>(), visits = 0
-  each_on_grid(100, color => {
-    seen.add(color)
-    visits += 1
+  each_on_grid(100, colors => {
+    seen.extend(colors)
+    visits += colors.size
   })
 
   expect visits == 256 and seen.size == 256 and seen.has(cmyk(0, 100, 200, 255))
