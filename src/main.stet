@@ -2,12 +2,13 @@
 import cli
 import io
 import ./batches { Batch }
-import ./inks { Color }
+import ./inks { Color, Limit }
 import ./limiter
 import ./profile { Paper, Profile }
 import ./ramps { NamedRamp, Ramp }
 import ./report
 import ./samples { Step, Tally }
+import ./trade_table { TradeTable }
 
 const default_step = 15
 
@@ -57,10 +58,24 @@ fn read_profile(file: cli.File) -> Profile {
 }
 
 fn find_paper(papers: [Paper], name: Str) -> Paper {
+  claim succeeds == papers.any(paper => paper.name == name)
+  claim if succeeds { result.name == name and papers.has(result) }
+
   papers.first_where(paper => paper.name == name) else {
     names = papers.map(paper => paper.name).join(", ")
     fail Failure.unknown_paper("there's no paper named {name}, only {names}")
   }
+}
+
+// Whether these are the profile's own table, and its limit for the paper with that name.
+spec fn is_for_paper(limit: Limit, trades: TradeTable, printer: Profile, name: Str) -> Bool {
+  trades == printer.trades
+    and printer.papers.any(paper => paper.name == name and paper.limit == limit)
+}
+
+// Whether the samples were the grid that was asked for, if there's no file of them.
+spec fn has_sampled(file: cli.File?, step: Step?) -> Bool {
+  if file is none { batches.handed_over() == samples.grid(step else 15) } else { true }
 }
 
 fn chosen_papers(printer: Profile, name: Text?) -> List<Paper> {
@@ -83,7 +98,7 @@ fn each_color<E>(file: cli.File?, visit: fn(Color) fails E) {
 }
 
 fn each_batch<E>(file: cli.File?, step: Step?, visit: fn([Color]) fails E) {
-  claim if succeeds and file is none { batches.handed_over() == samples.grid(step else 15) }
+  claim if succeeds { has_sampled(file, step) }
 
   if file is none {
     samples.each_on_grid(step else default_step, visit)
@@ -95,23 +110,50 @@ fn each_batch<E>(file: cli.File?, step: Step?, visit: fn([Color]) fails E) {
 }
 
 fn limit_colors(printer: Profile, options: LimitOptions) {
+  claim before limiter.limit_color(_, limit, trades) {
+    is_for_paper(limit, trades, printer, options.paper)
+  }
+
   paper = find_paper(printer.papers, options.paper)
   io.with_stdout(add => each_color(options.colors, color => {
     add("{limiter.limit_color(color, paper.limit, printer.trades)}\n")
   }))
 }
 
+// All the papers share one pass over the samples, since a pipe can only be read once.
+fn tally_samples(papers: [Paper], trades: TradeTable, options: CompareOptions) -> List<Tally> {
+  claim if succeeds { has_sampled(options.colors, options.step) }
+  claim if succeeds { are_tallies_of(result, papers, trades) }
+
+  var tallies = papers.map(_ => Tally {})
+  each_batch(options.colors, options.step, colors => {
+    invariant are_tallies_of(tallies, papers, trades)
+
+    tally_batch(edit tallies, colors, papers, trades)
+  })
+
+  tallies
+}
+
+spec fn are_tallies_of(tallies: [Tally], papers: [Paper], trades: TradeTable) -> Bool {
+  tallies.size == papers.size
+    and every at, tally in tallies { tally.is_right(papers[at].limit, trades) }
+}
+
+fn tally_batch(edit tallies: List<Tally>, colors: [Color], papers: [Paper], trades: TradeTable) {
+  require tallies.size == papers.size
+  claim if are_tallies_of(old tallies, papers, trades) { are_tallies_of(tallies, papers, trades) }
+  claim tallies.size == papers.size
+  claim every at, tally in tallies { tally.colors() == (old tallies)[at].colors() + colors }
+
+  for at, paper in papers { tallies[at].add_all(colors, paper.limit, trades) }
+}
+
 fn compare(printer: Profile, options: CompareOptions) {
   papers = chosen_papers(printer, options.paper)
   own_ramps = options.ramps.map(ramp => NamedRamp { name: "{ramp}", ramp })
   chosen_ramps = if own_ramps.is_empty() { ramps.standard } else { own_ramps }
-
-  // All the papers share one pass over the samples, since a pipe can only be read once.
-  var tallies = papers.map(_ => Tally {})
-  each_batch(options.colors, options.step, colors => {
-    for at, paper in papers { tallies[at].add_all(colors, paper.limit, printer.trades) }
-  })
-
+  tallies = tally_samples(papers, printer.trades, options)
   io.with_stdout(
     add => for at, paper in papers {
       jumps = chosen_ramps.map(each => (each.name, each.ramp.jumps(paper.limit, printer.trades)))
@@ -122,6 +164,11 @@ fn compare(printer: Profile, options: CompareOptions) {
 }
 
 fn list_changes(printer: Profile, options: ChangesOptions) {
+  claim if succeeds { has_sampled(options.colors, options.step) }
+  claim before samples.outcomes(_, limit, trades) {
+    is_for_paper(limit, trades, printer, options.paper)
+  }
+
   paper = find_paper(printer.papers, options.paper)
   io.with_stdout(add => {
     add(report.change_heading)

@@ -1,7 +1,7 @@
 // These tests run the real main on a simulated machine.
 import server/scenarios { CommandResult, run_command, start_command, write_file }
 import ./helpers { old_model, table_of }
-import ./inks { Amount, Limit, cmyk }
+import ./inks { Amount, cmyk }
 
 const printer = "paper plain 200%\npaper matte 612\ntrade 0 0\ntrade 255 255\n"
 const swatches = "# text\n0,0,0,255\n\n255, 230, 200, 27  # brown\r\n128,128,128,255"

@@ -124,7 +124,7 @@ spec fn is_most_changed(most: Outcome?, compared: [Outcome]) -> Bool {
 }
 
 // Whether every figure is right for the outcomes that the tally has been given.
-pub spec fn Tally.adds_up(self, limit: Limit) -> Bool {
+spec fn Tally.adds_up(self, limit: Limit) -> Bool {
   @sampled == @compared.size
     and @over_limit == @compared.count(each => colored_ink(each.color) + each.color.black > limit)
     and @changed == @compared.count(each => each.by_old != each.by_new)
@@ -135,6 +135,15 @@ pub spec fn Tally.adds_up(self, limit: Limit) -> Bool {
     and @by_old.black == @compared.sum(each => each.by_old.black)
     and @by_new.colored == @compared.sum(each => colored_ink(each.by_new))
     and @by_new.black == @compared.sum(each => each.by_new.black)
+}
+
+pub spec fn Tally.colors(self) -> [Color] { @compared.map(outcome => outcome.color) }
+
+// Whether it adds up, and its new results are the new limiter's for this paper and table.
+pub spec fn Tally.is_right(self, limit: Limit, trades: TradeTable) -> Bool {
+  @adds_up(limit) and every outcome in @compared {
+    outcome.by_new == limiter.limit_color(outcome.color, limit, trades)
+  }
 }
 
 fn Tally.add(edit self, outcome: Outcome, limit: Limit) {
@@ -159,7 +168,8 @@ pub fn Tally.add_all(edit self, colors: [Color], limit: Limit, trades: TradeTabl
     sent == colors and asked == limit and used == trades and @compared == old @compared + batch
   }
 
-  claim if (old self).adds_up(limit) { @adds_up(limit) }
+  claim @colors() == (old self).colors() + colors
+  claim if (old self).is_right(limit, trades) { @is_right(limit, trades) }
 
   for outcome in outcomes(colors, limit, trades) { @add(outcome, limit) }
 }
