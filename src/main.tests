@@ -150,6 +150,26 @@ test "changes lists only the colors that would print differently" with scenarios
   })
 }
 
+test "a bad line fails the run, even after a batch has been compared" with scenarios {
+  good_lines = each(0, batches.full_size + 1)
+  with_tool(() => {
+    write_file("bad", "0,0,0,0\n".repeat(good_lines) + "1,2,3\n255,255,255,255\n")
+    refusal = refused(1, "bad: line {good_lines + 1}: expected C,M,Y,K, each from 0 to 255")
+    expect run_command("compare printer --colors bad") == refusal
+    expect run_command("changes printer --paper matte --colors bad")
+      == CommandResult { ..refusal, stdout: "color\told\tnew\tdifference\n" }
+  })
+}
+
+test "no command takes a paper whose name is only alike" with scenarios {
+  command = each("limit", "compare", "changes")
+  name = each("Matte", "mat", "mattes")
+  with_tool(() => {
+    expect run_command("{command} printer --paper {name}")
+      == refused(2, "there's no paper named {name}, only \"plain, matte\"")
+  })
+}
+
 test "no color is lost or repeated between batches" with scenarios {
   count = each(batches.full_size - 1, batches.full_size, batches.full_size + 1)
   with_tool(() => {

@@ -20,7 +20,9 @@ cmp once twice
 
 # Output that's lost isn't reported as a success.
 if [ -w /dev/full ]; then
-  code=0
-  "$PROGRAM" limit printer --paper matte --colors colors > /dev/full 2> err || code=$?
-  test "$code" = 2
+  for command in limit compare changes; do
+    code=0
+    "$PROGRAM" "$command" printer --paper matte --colors colors > /dev/full 2> err || code=$?
+    test "$code" = 2
+  done
 fi
