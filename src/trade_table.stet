@@ -10,7 +10,7 @@ pub type TradeTable { tradable: List<Amount> }
   claim every gray, traded in @tradable { traded <= gray }
 
 pub fn TradeTable.most_traded(self, gray: Amount) -> Amount {
-  claim result <= gray
+  claim result == @tradable[gray] and result <= gray
 
   @tradable[gray]
 }
