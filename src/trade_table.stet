@@ -65,7 +65,6 @@ pub proof fn gentle_rows_give_a_gentle_table(trades: TradeTable, rows: [Row], sl
     spec at = rows.find_where(row => row.gray > gray) else 0
     spec from = rows[at - 1]
     spec to = rows[at]
-    prove joins(trades.tradable, from, to)
     inks.line_keeps_its_slope(
       trades.tradable[gray],
       trades.tradable[gray + 1],
