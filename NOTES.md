@@ -15,7 +15,7 @@
 7. The comparison tells the truth: it lists every sampled color that would print differently, and no other.
 
 ## Other rules
-- A grid always includes 255, even if the step doesn't land on it.
+- A grid always includes 255, even if the step doesn't land on it. Its colors come in rising order, with black changing fastest and cyan slowest.
 - If jumps or differences tie for the largest, the first is reported. A jump's place is the color that it lands on, and a jump of 1 or less has none.
 - A steep or falling trade table is accepted. `compare` shows any band that it causes on the ramps.
 - Blank lines and `#` comments in a list of colors are skipped, and aren't copied to the output.

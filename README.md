@@ -42,7 +42,25 @@ For every color, limit and table, the new limiter gives an answer without crashi
 - Black gains no more than the table allows, and no color is scaled down until its black has gained all that it can.
 - Two colors that are at most 1 apart in each ink come out at most 5 apart in each, if the table moves by at most 1 between them. Each further unit that the table moves adds at most 2.
 
-Also proved: a percentage never rounds up, the jump that's picked from a ramp's results is the largest, and the changes that are picked from a batch of results are exactly those where old and new differ.
+For every profile that's accepted:
+- Its papers have the names and limits that were written, in order, and a percentage rounds down.
+- Its table follows the straight lines between the rows, to the nearest unit, with halves rounding up.
+- If BLACK never moves by more than GRAY does from one row to the next, the table moves by at most 1 from each gray to the next. So no gradient whose inks move in steps of 1 gets a jump above 5, on any paper. With rows up to N times as steep, the bound is 3 + 2N.
+- `limit` and `changes` use that table, and the limit of the paper that was named.
+
+In the comparison, whatever the C code answers:
+- A ramp runs in a straight line from end to end, in steps of 1. For each limiter, the jump that's picked is the first of the largest.
+- The grid has every combination of the amounts that `--step` asks for, once, and no other color. A run that succeeds has put all of them in its batches, with none lost or repeated.
+- Each color in a batch goes to the C code once for each paper, and is set beside the answer at its own place and its own new result.
+- The changes that are picked from a batch are exactly those where old and new differ.
+- Each paper's tally takes in the whole of each batch that it's given. Its counts and its totals of colored and black ink are exact, and its largest difference is the first of the largest.
 
 ## What's only tested
-Reading profiles and colors, filling in the table between its rows, making ramps and samples, the totals, and all printing. The limiter's exact amounts are tested against a slow model. Nothing is proved about the C code: it's tested by examples and against a copy of its arithmetic.
+- **Reading.** That's the command line, lists of colors, splitting a profile into lines, and that a valid profile is accepted.
+- **The joins between the proved parts.** These are the calls that pass a file's colors to a batch, a batch to the tally or to the list of changes, and each paper and ramp to its report. All that `changes` prints is tested against a model.
+- **All printing,** including the report's sums for all inks and its savings.
+- **The standard ramps and the example.** The tests check examples/inkjet.report, and the `limit` example and the figures for matte paper above.
+- **The limiter's exact amounts,** against a slow model.
+- **The C code,** by examples and against a copy of its arithmetic. Nothing is proved about it.
+
+Outside the new limiter, it isn't proved that nothing crashes. An overflow, a bad index or a crash in the C code is caught at run time, and stops the command.
