@@ -51,13 +51,13 @@ For every profile that's accepted:
 In the comparison, whatever the C code answers:
 - A ramp runs in a straight line from end to end, in steps of 1. For each limiter, the jump that's picked is the first of the largest.
 - The grid has every combination of the amounts that `--step` asks for, once, and no other color. A run that succeeds has put all of them in its batches, with none lost or repeated.
-- Each color in a batch goes to the C code once for each paper, and is set beside the answer at its own place and its own new result.
+- Each color in a batch has one outcome, which holds the C code's answer for that color and its own new result.
 - The changes that are picked from a batch are exactly those where old and new differ.
 - Each paper's tally takes in the whole of each batch that it's given. Its counts and its totals of colored and black ink are exact, and its largest difference is the first of the largest.
 
 ## What's only tested
 - **Reading.** That's the command line, lists of colors, splitting a profile into lines, and that a valid profile is accepted.
-- **The joins between the proved parts.** These are the calls that pass a file's colors to a batch, a batch to the tally or to the list of changes, and each paper and ramp to its report. All that `changes` prints is tested against a model.
+- **The joins between the proved parts.** These are the calls that pass the profile to a command, a file's colors to a batch, a batch to the tally or to the list of changes, and each paper and ramp to its report. All that `changes` prints is tested against a model.
 - **All printing,** including the report's sums for all inks and its savings.
 - **The standard ramps and the example.** The tests check examples/inkjet.report, and the `limit` example and the figures for matte paper above.
 - **The limiter's exact amounts,** against a slow model.

@@ -150,6 +150,8 @@ fn tally_batch(edit tallies: List<Tally>, colors: [Color], papers: [Paper], trad
 }
 
 fn compare(printer: Profile, options: CompareOptions) {
+  claim if succeeds { has_sampled(options.colors, options.step) }
+
   papers = chosen_papers(printer, options.paper)
   own_ramps = options.ramps.map(ramp => NamedRamp { name: "{ramp}", ramp })
   chosen_ramps = if own_ramps.is_empty() { ramps.standard } else { own_ramps }
