@@ -54,6 +54,27 @@ test "a wrong profile, paper or file is reported" with scenarios {
   })
 }
 
+const lone_cr = "this comment runs on past a lone CR, but a line has to end with LF or CR LF"
+
+test "a comment doesn't swallow the colors after a lone CR" with scenarios {
+  with_tool(() => {
+    write_file("mac", "# swatches\r255,255,255,255\r200,200,200,200\r")
+    refusal = refused(1, "mac: line 1: {lone_cr}")
+    expect run_command("limit printer --paper matte --colors mac") == refusal
+    expect run_command("compare printer --colors mac") == refusal
+    expect run_command("changes printer --paper matte --colors mac")
+      == CommandResult { ..refusal, stdout: "color\told\tnew\tdifference\n" }
+  })
+}
+
+test "a comment doesn't swallow a profile's row after a lone CR" with scenarios {
+  with_tool(() => {
+    write_file("mixed", "paper a 600\ntrade 0 0\n# keep light grays\rtrade 200 0\ntrade 255 255\n")
+    expect run_command("limit mixed --paper a", input: "200,200,200,100\n")
+      == refused(1, "mixed: line 3: {lone_cr}")
+  })
+}
+
 test "a reader that goes away ends the tool with 141" with scenarios {
   with_tool(() => {
     process = start_command("limit printer --paper plain --colors swatches")
