@@ -75,6 +75,52 @@ test "a comment doesn't swallow a profile's row after a lone CR" with scenarios 
   })
 }
 
+table LineEnding | text: Str {
+  lf             | "\n"
+  cr_lf          | "\r\n"
+  doubled_cr     | "\r\r\n"
+  cr             | "\r"
+}
+
+// How one line is written, apart from what it says.
+data Layout { has_comment: Bool, ending: LineEnding }
+
+fn Layout.line(self, content: Str) -> Text {
+  if @has_comment { "{content}# a note{@ending.text}" } else { "{content}{@ending.text}" }
+}
+
+// Only a lone CR is a reason to refuse a file, and a file that's accepted has to count in full.
+fn expect_whole_or_refused(result: CommandResult, layouts: [Layout], whole: Str) {
+  is_refused = result.exit_code == 1 and layouts.any(layout => layout.ending is :cr)
+  if not is_refused { expect result == CommandResult { stdout: whole } }
+}
+
+test "no color is lost, however the lines are laid out" (lines: List<(Color?, Layout)>)
+    with scenarios {
+  var written = "", whole = ""
+  for (color, layout) in lines {
+    written += layout.line(color.map(each => "{each}") else "")
+    if color is some(each) { whole += "{each}\n" }
+  }
+
+  with_tool(() => {
+    write_file("roomy", "paper a 400%\ntrade 0 0\ntrade 255 255\n")
+    result = run_command("limit roomy --paper a", input: written)
+    expect_whole_or_refused(result, lines.map(line => line.1), whole)
+  })
+}
+
+test "no paper or row is lost, however the lines are laid out" (layouts: [Layout; 6])
+    with scenarios {
+  lines = ["paper a 600", "", "paper b 500", "trade 0 0", "trade 200 0", "trade 255 255"]
+  with_tool(() => {
+    write_file("plain", lines.join("\n"))
+    write_file("varied", List.filled_by(6, at => layouts[at].line(lines[at])).join(""))
+    whole = run_command("compare plain --step 200").stdout
+    expect_whole_or_refused(run_command("compare varied --step 200"), layouts, whole)
+  })
+}
+
 test "a reader that goes away ends the tool with 141" with scenarios {
   with_tool(() => {
     process = start_command("limit printer --paper plain --colors swatches")
