@@ -1,4 +1,5 @@
 // A printer's profile: its paper types and its trade table. README.md describes the file.
+import ./comments
 import ./inks { Amount, Limit, solid }
 import ./trade_table { Draft, Row, TradeTable }
 
@@ -15,6 +16,7 @@ table Problem    | message: LogLine {
   bad_limit      | "a limit is a whole number from 0 to 1020, or from 0% to 400%"
   bad_amount     | "a trade's amounts are whole numbers from 0 to 255"
   repeated_paper | "there's already a paper with this name"
+  hidden_line    | comments.hidden_line_message
 }
 
 type Percent = Int where 0 <= it <= 400
@@ -82,6 +84,8 @@ fn read_line(line: Str, edit papers: List<Paper>, edit draft: Draft) {
       papers == old papers
     }
   }
+
+  if comments.hides_a_line(line) { fail Problem.hidden_line }
 
   (content, _) = line.cut('#')
   match content.words().list() {
