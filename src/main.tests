@@ -54,6 +54,13 @@ test "a wrong profile, paper or file is reported" with scenarios {
   })
 }
 
+test "a profile that isn't UTF-8 has a mistake, and didn't fail to be read" with scenarios {
+  with_tool(() => {
+    write_file("latin", concat([printer, "# 90 g/m", [u8(0xb2)]]))
+    expect run_command("limit latin --paper matte") == refused(1, "latin: it isn't UTF-8 text")
+  })
+}
+
 const lone_cr = "this comment runs on past a lone CR, but a line has to end with LF or CR LF"
 
 test "a comment doesn't swallow the colors after a lone CR" with scenarios {
