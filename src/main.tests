@@ -61,6 +61,16 @@ test "a profile that isn't UTF-8 has a mistake, and didn't fail to be read" with
   })
 }
 
+test "whatever a file holds, it's accepted or has a mistake" (ending: List<u8>) with scenarios {
+  command = each("limit odd_printer --paper matte", "limit printer --paper matte --colors odd_list")
+  with_tool(() => {
+    write_file("odd_printer", concat([printer, ending]))
+    write_file("odd_list", concat([swatches, ending]))
+    result = run_command(command)
+    expect result.exit_code == if result.stderr.is_empty() { 0 } else { 1 }
+  })
+}
+
 const lone_cr = "this comment runs on past a lone CR, but a line has to end with LF or CR LF"
 
 test "a comment doesn't swallow the colors after a lone CR" with scenarios {
