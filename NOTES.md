@@ -21,5 +21,6 @@
 - Blank lines and `#` comments in a list of colors are skipped, and aren't copied to the output.
 - A line of a profile or a list of colors ends with LF or CR LF. A comment that runs on past a lone CR is refused, since it would hide what looks like the next line.
 - A bad line in a list of colors stops the run. `limit` and `changes` may have printed earlier colors by then, so check the exit code.
+- A profile has to be UTF-8, even in its comments. Anything else is a mistake in the profile.
 - A paper's name is one word, is matched exactly, and can't be used twice in a profile.
 - A limit above 1020 (400%) is refused, since four inks can't reach it.

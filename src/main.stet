@@ -52,7 +52,8 @@ LimitOptions is cli.Cli { paper as "--paper NAME", colors as "--colors FILE" }
 type Failure = bad_file(LogLine) | unknown_paper(LogLine)
 
 fn read_profile(file: cli.File) -> Profile {
-  profile.parse(io.read_text(file.path())) catch profile.Mistake(mistake) {
+  text = io.read(file.path()).into_text() else fail Failure.bad_file("{file}: it isn't UTF-8 text")
+  profile.parse(text) catch profile.Mistake(mistake) {
     line_number = mistake.line_number else fail Failure.bad_file("{file}: {mistake.message}")
     fail Failure.bad_file("{file}: line {line_number}: {mistake.message}")
   }
