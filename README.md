@@ -27,11 +27,13 @@ A profile supplies the papers and the trade table, as [examples/inkjet.profile](
 
 `compare` reports, for each paper, both limiters' largest jumps on seven standard ramps or on yours, how many sampled colors would print differently, and the ink that the new limiter saves. A negative saving means more ink. With the example's matte paper, the largest jump falls from 12 to 3, and colored ink by 2.3%. Total ink rises by 1.0%, because the old limiter cuts well below the limit and thins black. [examples/inkjet.report](examples/inkjet.report) is the whole report.
 
+Jumps are only measured on those ramps. If your table has a row where BLACK moves by more than GRAY does, other gradients can have bands that the report doesn't show, so try your own with `--ramp`.
+
 `changes` lists each sampled color that would print differently, in columns separated by tabs: the color, its old and new results, and the largest difference in one ink.
 
 Both sample every 15th amount of each ink, or every Nth with `--step N`, or your own `--colors FILE`. `compare --step 1` covers all 4.3 billion colors, in about 90 seconds a paper. The old limiter is the C code in legacy/, which runs in a sandbox. It was written from the brief's description, and isn't a real driver's source.
 
-The exit code is 1 for a mistake in a profile or a list of colors, and 2 for a wrong command line or a failed read or write.
+The exit code is 1 for a mistake in a profile or a list of colors, and 2 for a wrong command line or a failed read or write. A crash gives 101, and an output pipe that closes early 141.
 
 ## What's proved
 For every color, limit and table, the new limiter gives an answer without crashing, and:
@@ -57,7 +59,7 @@ In the comparison, whatever the C code answers:
 
 ## What's only tested
 - **Reading.** That's the command line, lists of colors, splitting a profile into lines, and that a valid profile is accepted.
-- **The joins between the proved parts.** These are the calls that pass the profile to a command, a file's colors to a batch, a batch to the tally or to the list of changes, and each paper and ramp to its report. All that `changes` prints is tested against a model.
+- **The joins between the proved parts.** These are the calls that pass the profile to a command, a file's colors to a batch, a batch to the tally or to the list of changes, and each paper and ramp to its report. Which papers and ramps `compare` picks is only tested too. All that `changes` prints is tested against a model.
 - **All printing,** including the report's sums for all inks and its savings.
 - **The standard ramps and the example.** The tests check examples/inkjet.report, and the `limit` example and the figures for matte paper above.
 - **The limiter's exact amounts,** against a slow model.
