@@ -222,6 +222,37 @@ test "compare refuses samples that it can't take" with scenarios {
   })
 }
 
+test "a second list of colors doesn't replace the first" with scenarios {
+  with_tool(() => {
+    write_file("inkjet", example)
+    write_file("dark.txt", "255,255,255,255\n")
+    write_file("light.txt", "0,0,0,255\n")
+    result = run_command("changes inkjet --paper matte --colors dark.txt --colors light.txt")
+    expect result.exit_code == 2 and result.stdout == "" and result.stderr.contains("--colors")
+  })
+}
+
+test "no command takes an option twice, even with the same value" with scenarios {
+  (command, option, first, other) = each(
+    ("limit printer --colors swatches", "--paper", "matte", "plain"),
+    ("limit printer --paper matte", "--colors", "swatches", "./swatches"),
+    ("compare printer --step 255", "--paper", "matte", "plain"),
+    ("compare printer", "--colors", "swatches", "./swatches"),
+    ("compare printer", "--step", "255", "200"),
+    ("changes printer --step 255", "--paper", "matte", "plain"),
+    ("changes printer --paper matte", "--colors", "swatches", "./swatches"),
+    ("changes printer --paper matte", "--step", "255", "200"),
+  )
+  again = option + each(" ", "=") + each(first, other)
+  with_tool(() => {
+    expect run_command("{command} {option} {first}").exit_code == 0
+
+    result = run_command("{command} {option} {first} {again}")
+    expect result.exit_code == 2 and result.stdout == ""
+    expect result.stderr.contains("{option} was given twice")
+  })
+}
+
 test "changes lists only the colors that would print differently" with scenarios {
   with_tool(() => {
     expect run_command("changes printer --paper matte --colors swatches") == CommandResult {
