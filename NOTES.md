@@ -20,7 +20,6 @@
 - A grid always includes 255, even if the step doesn't land on it. Its colors come in rising order, with black changing fastest and cyan slowest.
 - If jumps or differences tie for the largest, the first is reported. A jump's place is the color that it lands on, and a jump of 1 or less has none.
 - A steep or falling trade table is accepted.
-- If `--paper`, `--colors` or `--step` is given twice, only the last one counts.
 - Blank lines and `#` comments in a list of colors are skipped, and aren't copied to the output.
 - A line of a profile or a list of colors ends with LF or CR LF. A comment that runs on past a lone CR is refused, since it would hide what looks like the next line.
 - The last line needs no ending, so a file that's cut short inside its last number is read with the smaller number.

@@ -33,6 +33,8 @@ Jumps are only measured on those ramps. If your table has a row where BLACK move
 
 Both sample every 15th amount of each ink, or every Nth with `--step N`, or your own `--colors FILE`. `compare --step 1` covers all 4.3 billion colors, in about 90 seconds a paper. The old limiter is the C code in legacy/, which runs in a sandbox. It was written from the brief's description, and isn't a real driver's source.
 
+In every command, giving `--paper`, `--colors` or `--step` more than once is a wrong command line, even with the same value. `--ramp` can be repeated.
+
 The exit code is 1 for a mistake in a profile or a list of colors, and 2 for a wrong command line or a failed read or write. A crash gives 101, and an output pipe that closes early 141.
 
 ## What's proved

@@ -198,7 +198,7 @@ fn run(command: Command) {
 }
 
 fn main() -> u8 {
-  command = cli.read<Command>("inklimit") catch e { return cli.report(e) }
+  command = cli.read<Command>("inklimit", reject_repeats: true) catch e { return cli.report(e) }
   run(command) catch e {
     return match e {
       Failure(:bad_file(message)) => io.report(1, "inklimit: {message}")
