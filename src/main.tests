@@ -203,10 +203,31 @@ test "each paper gets the report that it would get alone" with scenarios {
   })
 }
 
-test "compare copes with no colors at all" with scenarios {
+const no_colors = "there are no colors in it (`#` starts a comment)"
+
+test "a list with no colors is refused by changes and compare, but not by limit" with scenarios {
+  list = each("#FF0000\n\n#101010\n", "", "\u{feff}")
   with_tool(() => {
-    write_file("empty", "")
-    output = run_command("compare printer --paper matte --colors empty").stdout
+    write_file("web.txt", list)
+    refusal = refused(1, "web.txt: {no_colors}")
+    expect run_command("changes printer --paper matte --colors web.txt") == refusal
+    expect run_command("compare printer --colors web.txt") == refusal
+    expect run_command("limit printer --paper matte --colors web.txt") == CommandResult {}
+  })
+}
+
+test "a list whose colors don't change still succeeds" with scenarios {
+  with_tool(() => {
+    write_file("light.txt", "0,0,0,255\n")
+    expect run_command("changes printer --paper matte --colors light.txt")
+      == CommandResult { stdout: "color\told\tnew\tdifference\n" }
+  })
+}
+
+test "compare copes with no ink at all" with scenarios {
+  with_tool(() => {
+    write_file("white", "0,0,0,0\n")
+    output = run_command("compare printer --paper matte --colors white").stdout
     expect output.contains("Printed differently: 0\n\n") and not output.contains("%")
   })
 }
