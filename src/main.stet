@@ -75,9 +75,10 @@ spec fn is_for_paper(limit: Limit, trades: TradeTable, printer: Profile, name: S
     and printer.papers.any(paper => paper.name == name and paper.limit == limit)
 }
 
-// Whether the samples were the grid that was asked for, if there's no file of them.
+// Whether at least one color was sampled, and the grid that was asked for if there's no file.
 spec fn has_sampled(file: cli.File?, step: Step?) -> Bool {
-  if file is none { batches.handed_over() == samples.grid(step else 15) } else { true }
+  batches.handed_over().size > 0
+    and if file is none { batches.handed_over() == samples.grid(step else 15) } else { true }
 }
 
 fn chosen_papers(printer: Profile, name: Text?) -> List<Paper> {

@@ -361,12 +361,38 @@ test "changes and compare sample the grid that --step asks for" with scenarios {
   })
 }
 
+test "a comparison succeeds just when there's a color to compare" (lines: List<(Color?, Bool)>)
+    with scenarios {
+  written = lines.map(((color, has_comment)) => {
+    Layout { has_comment, ending: :lf }.line(color.map(each => "{each}") else " ")
+  })
+
+  colors = lines.filter_map(line => line.0)
+  with_tool(() => {
+    write_file("list", written.join(""))
+    listed = run_command("changes printer --paper matte --colors list")
+    reported = run_command("compare printer --paper matte --colors list")
+    if colors.is_empty() {
+      expect listed == refused(1, "list: {no_colors}") and reported == listed
+    } else {
+      expect listed == listing(colors, 612, 255)
+      expect reported.exit_code == 0 and reported.stdout.contains("sampled: {colors.size}\n")
+    }
+  })
+}
+
 test "changes agrees with a model on any colors" (colors: List<Color>, limit: Limit, traded: Amount)
     with scenarios {
   with_tool(() => {
     write_file("any", "paper other 7\npaper a {limit}\ntrade 0 0\ntrade 255 {traded}\n")
     write_file("colors", colors.map(color => "{color}\n").join(""))
-    expect run_command("changes any --paper a --colors colors") == listing(colors, limit, traded)
+    expected = if colors.is_empty() {
+      refused(1, "colors: {no_colors}")
+    } else {
+      listing(colors, limit, traded)
+    }
+
+    expect run_command("changes any --paper a --colors colors") == expected
   })
 }
 
