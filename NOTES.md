@@ -2,7 +2,6 @@
 
 ## Open questions
 - **Should a steep trade table be refused, or warned about?** Here it's accepted, and `compare` can miss the band that it causes. With a 300% paper and the rows `0 0`, `99 0`, `100 100` and `255 255`, the standard ramps show no new jump above 3. Yet on `--ramp 255,255,0,255:255,255,255,255` the new limiter jumps by 17, and the old one by 10. Refusing rows where BLACK moves by more than GRAY would keep every jump within 5, but could turn away a measured table.
-- **Should a list with no colors in it be refused?** Here it succeeds, and `changes` lists nothing. That includes a list of web colors such as `#FF0000`, since each line is a comment.
 - **Should a color that's barely over the limit get the table's whole trade?** Here it doesn't. A color within the limit can't change, so a whole trade just past the limit would draw a band there. The table says the most that may be traded, and the limiter trades only what the paper needs.
 - **Is the old limiter in legacy/ what the driver really runs?** Its source wasn't supplied, so it was written from the description in SPEC.md. The comparisons say nothing about a real driver until its own source is put there.
 - **Are amounts bytes?** SPEC.md only says whole numbers. Here each ink runs from 0 to 255, as in an 8-bit driver.
@@ -15,6 +14,7 @@
 5. Black text stays as dark as the paper allows: black is only cut when it's over the limit by itself.
 6. A smooth gradient stays smooth, unless the supplied table has a jump of its own.
 7. The comparison tells the truth: it lists every sampled color that would print differently, and no other.
+8. When `changes` or `compare` succeeds, it has compared at least one color, and has ignored no list that was named.
 
 ## Other rules
 - A grid always includes 255, even if the step doesn't land on it. Its colors come in rising order, with black changing fastest and cyan slowest.

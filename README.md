@@ -5,7 +5,7 @@
 Build it with `stet release -o out/inklimit`, which needs a C compiler, and ship the whole out/ folder.
 
 ## Limiting colors
-A color is `C,M,Y,K`, each from 0 to 255, with one on each line. `limit` reads standard input, or `--colors FILE`.
+A color is `C,M,Y,K`, each from 0 to 255, with one on each line. `#` starts a comment, so web colors such as `#FF0000` aren't read. `limit` reads standard input, or `--colors FILE`.
 
     $ printf '0,0,0,255\n255,230,200,27\n' | out/inklimit limit examples/inkjet.profile --paper matte
     0,0,0,255
@@ -33,6 +33,8 @@ Jumps are only measured on those ramps. If your table has a row where BLACK move
 
 Both sample every 15th amount of each ink, or every Nth with `--step N`, or your own `--colors FILE`. `compare --step 1` covers all 4.3 billion colors, in about 90 seconds a paper. The old limiter is the C code in legacy/, which runs in a sandbox. It was written from the brief's description, and isn't a real driver's source.
 
+If the `--colors` file is empty, or has only comments and blank lines, both print nothing on standard output, say that it has no colors, and exit with 1. `limit` succeeds, since an empty job is no mistake.
+
 In every command, giving `--paper`, `--colors` or `--step` more than once is a wrong command line, even with the same value. `--ramp` can be repeated.
 
 The exit code is 1 for a mistake in a profile or a list of colors, and 2 for a wrong command line or a failed read or write. A crash gives 101, and an output pipe that closes early 141.
@@ -55,6 +57,7 @@ For every profile that's accepted:
 In the comparison, whatever the C code answers:
 - A ramp runs in a straight line from end to end, in steps of 1. For each limiter, the jump that's picked is the first of the largest.
 - The grid has every combination of the amounts that `--step` asks for, once, and no other color. A run that succeeds has put all of them in its batches, with none lost or repeated.
+- A run of `changes` or `compare` that succeeds has put at least one color in its batches, whether from the grid or a file.
 - Each color in a batch has one outcome, which holds the C code's answer for that color and its own new result.
 - The changes that are picked from a batch are exactly those where old and new differ.
 - Each paper's tally takes in the whole of each batch that it's given. Its counts and its totals of colored and black ink are exact, and its largest difference is the first of the largest.

@@ -49,7 +49,7 @@ CompareOptions is cli.Cli {
 
 LimitOptions is cli.Cli { paper as "--paper NAME", colors as "--colors FILE" }
 
-type Failure = bad_file(LogLine) | unknown_paper(LogLine)
+type Failure = bad_file(LogLine) | no_colors(LogLine) | unknown_paper(LogLine)
 
 fn read_profile(file: cli.File) -> Profile {
   text = io.read(file.path()).into_text() else fail Failure.bad_file("{file}: it isn't UTF-8 text")
@@ -106,15 +106,25 @@ fn each_color<E>(file: cli.File?, visit: fn(Color) fails E) {
   })
 }
 
-fn each_batch<E>(file: cli.File?, step: Step?, visit: fn([Color]) fails E) {
+fn each_batch<E>(file: cli.File?, step: Step?, visit: fn([Color]) fails E | io.Error) {
   claim if succeeds { has_sampled(file, step) }
 
-  if file is none {
-    samples.each_on_grid(step else default_step, visit)
-  } else {
-    var batch = Batch.new()
-    each_color(file, color => batch.add(color, visit))
+  if file is some(list) {
+    var batch = Batch.new(), has_colors = false
+    each_color(file, color => {
+      has_colors = true
+      batch.add(color, visit)
+    })
+
+    if not has_colors {
+      fail Failure.no_colors("{list}: there are no colors in it (`#` starts a comment)")
+    }
+
+    prove batches.handed_over().size + batch.waiting.size > 0
     batch.finish(visit)
+  } else {
+    samples.each_on_grid(step else default_step, visit)
+    proof samples.grid_has_each_color_once(step else default_step, inks.cmyk(0, 0, 0, 0))
   }
 }
 
@@ -182,11 +192,17 @@ fn list_changes(printer: Profile, options: ChangesOptions) {
 
   paper = find_paper(printer.papers, options.paper)
   io.with_stdout(add => {
-    add(report.change_heading)
+    // The heading waits, since a list with no colors is the one case that doesn't get it.
+    var unprinted_heading: Str = report.change_heading
     each_batch(options.colors, options.step, colors => {
+      add(unprinted_heading)
+      unprinted_heading = ""
       outcomes = samples.outcomes(colors, paper.limit, printer.trades)
       for change in samples.changes(outcomes) { add(report.change_line(change)) }
-    })
+    }) catch e {
+      if e is not Failure(:no_colors(_)) { add(unprinted_heading) }
+      fail e
+    }
   })
 }
 
@@ -202,7 +218,7 @@ fn main() -> u8 {
   command = cli.read<Command>("inklimit", reject_repeats: true) catch e { return cli.report(e) }
   run(command) catch e {
     return match e {
-      Failure(:bad_file(message)) => io.report(1, "inklimit: {message}")
+      Failure(:bad_file(message) | :no_colors(message)) => io.report(1, "inklimit: {message}")
       Failure(:unknown_paper(message)) => io.report(2, "inklimit: {message}")
       io.Error(error) => io.report(2, "inklimit: {error}")
     }

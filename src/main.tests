@@ -297,6 +297,15 @@ test "a bad line fails the run, even after a batch has been compared" with scena
   })
 }
 
+test "a list that can't be read isn't taken for one with no colors" with scenarios {
+  with_tool(() => {
+    refusal = refused(2, "\"x\": no such file or folder")
+    expect run_command("compare printer --colors x") == refusal
+    expect run_command("changes printer --paper matte --colors x")
+      == CommandResult { ..refusal, stdout: "color\told\tnew\tdifference\n" }
+  })
+}
+
 test "no command takes a paper whose name is only alike" with scenarios {
   command = each("limit", "compare", "changes")
   name = each("Matte", "mat", "mattes")
