@@ -1,10 +1,7 @@
 # Notes
 
 ## Open questions
-- **Should a steep trade table be refused, or warned about?** Here it's accepted, and `compare` can miss the band that it causes. With a 300% paper and the rows `0 0`, `99 0`, `100 100` and `255 255`, the standard ramps show no new jump above 3. Yet on `--ramp 255,255,0,255:255,255,255,255` the new limiter jumps by 17, and the old one by 10. Refusing rows where BLACK moves by more than GRAY would keep every jump within 5, but could turn away a measured table.
-- **Should a color that's barely over the limit get the table's whole trade?** Here it doesn't. A color within the limit can't change, so a whole trade just past the limit would draw a band there. The table says the most that may be traded, and the limiter trades only what the paper needs.
-- **Is the old limiter in legacy/ what the driver really runs?** Its source wasn't supplied, so it was written from the description in SPEC.md. The comparisons say nothing about a real driver until its own source is put there.
-- **Are amounts bytes?** SPEC.md only says whole numbers. Here each ink runs from 0 to 255, as in an 8-bit driver.
+None.
 
 ## Rules that must always hold
 1. The four inks never add up to more than the paper's limit.
@@ -15,11 +12,14 @@
 6. A smooth gradient stays smooth, unless the supplied table has a jump of its own.
 7. The comparison tells the truth: it lists every sampled color that would print differently, and no other.
 8. When `changes` or `compare` succeeds, it has compared at least one color, and has ignored no list that was named.
+9. If `compare` gives no warning, no gradient whose inks move in steps of 1 jumps by more than 5 under the new limiter, on any of the profile's papers.
 
 ## Other rules
 - A grid always includes 255, even if the step doesn't land on it. Its colors come in rising order, with black changing fastest and cyan slowest.
 - If jumps or differences tie for the largest, the first is reported. A jump's place is the color that it lands on, and a jump of 1 or less has none.
-- A steep or falling trade table is accepted.
+- A steep or falling trade table is accepted, since a measured one may be.
+- `compare` warns of each pair of neighboring rows that's steep, in the table's order, and doesn't merge pairs that touch. The warnings come once, whichever papers, ramps and samples are chosen, and one blank line follows the last.
+- The table gives the most that may be traded, and a color trades only what the paper needs. A whole trade just past the limit would draw a band there.
 - Blank lines and `#` comments in a list of colors are skipped, and aren't copied to the output.
 - A line of a profile or a list of colors ends with LF or CR LF. A comment that runs on past a lone CR is refused, since it would hide what looks like the next line.
 - The last line needs no ending, so a file that's cut short inside its last number is read with the smaller number.
