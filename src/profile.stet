@@ -106,7 +106,7 @@ pub fn parse(text: Str) -> Profile {
   spec lines = lines_of(text)
   spec paper_lines = lines.filter(line => is_paper_line(line))
   spec rows = lines.filter_map(line => row_on(line))
-  claim if succeeds { result.trades.follows(rows) }
+  claim if succeeds { result.trades.rows == rows and result.trades.follows(rows) }
   claim if succeeds {
     every slope in 0..=solid {
       if trade_table.rows_have_slope(rows, slope) { result.trades.has_slope(slope) }

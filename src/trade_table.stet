@@ -4,10 +4,11 @@
 // print one less of each of those, and one more of black.
 import ./inks { Amount, is_on_line, solid }
 
-// It has an entry for every amount of gray.
-pub type TradeTable { tradable: List<Amount> }
+// It has an entry for every amount of gray, and the rows that those were worked out from.
+pub type TradeTable { tradable: List<Amount>, pub readonly rows: List<Row> }
   claim @tradable.size == solid + 1
   claim every gray, traded in @tradable { traded <= gray }
+  claim follows_rows(@tradable, @rows)
 
 pub fn TradeTable.most_traded(self, gray: Amount) -> Amount {
   claim result == @tradable[gray] and result <= gray
@@ -77,15 +78,28 @@ pub proof fn gentle_rows_give_a_gentle_table(trades: TradeTable, rows: [Row], sl
   }
 }
 
+// Returns each pair of neighboring rows between which the trade moves by more than the gray does.
+pub fn TradeTable.steep_pairs(self) -> List<(Row, Row)> {
+  claim result.is_empty() == rows_have_slope(@rows, 1)
+
+  var pairs = List<(Row, Row)>()
+  for i in 1..@rows.size {
+    (from, to) = (@rows[i - 1], @rows[i])
+    if (to.traded - from.traded).abs() > to.gray - from.gray { pairs.push((from, to)) }
+  }
+
+  pairs
+}
+
 // A table whose rows are still being read.
-pub type Draft { tradable: List<Amount>, pub readonly rows: ProofOnly<List<Row>> }
+pub type Draft { tradable: List<Amount>, pub readonly rows: List<Row> }
   claim every gray, traded in @tradable { traded <= gray }
   claim follows_rows(@tradable, @rows)
 
 pub fn Draft.new() -> Draft {
   claim result.rows.size == 0
 
-  Draft { tradable: [], rows: proof_only([]) }
+  Draft { tradable: [], rows: [] }
 }
 
 // Adds a row, and fills the gap since the last one with a straight line, rounded to the nearest.
@@ -113,13 +127,13 @@ pub fn Draft.add_row(edit self, gray: Amount, traded: Amount) {
   }
 
   @tradable.push(traded)
-  @rows = proof_only(@rows + [Row { gray, traded }])
+  @rows.push(Row { gray, traded })
 }
 
 pub fn Draft.finish(take self) -> TradeTable {
   claim succeeds == ((old @rows).last()?.gray == solid)
-  claim if succeeds { result.follows(old @rows) }
+  claim if succeeds { result.rows == old @rows and result.follows(old @rows) }
 
   if @tradable.size != solid + 1 { fail Problem.no_end }
-  TradeTable { tradable: take @tradable }
+  TradeTable { tradable: take @tradable, rows: take @rows }
 }

@@ -26,3 +26,18 @@ test "the steepest tables are accepted, whether they rise or fall" {
   grays: List<Amount> = [253, 254, 255]
   expect grays.map(gray => trades.most_traded(gray)) == [0, 254, 0]
 }
+
+fn steep_grays(rows: [(Amount, Amount)]) -> List<(Amount, Amount)> {
+  table_of(rows).steep_pairs().map(((from, to)) => (from.gray, to.gray))
+}
+
+test "rows are steep only if the trade rises or falls by more than the gray rises" {
+  expect steep_grays([(0, 0), (100, 100), (150, 50), (255, 155)]) == []
+  expect steep_grays([(0, 0), (100, 0), (255, 156)]) == [(100, 255)]
+  expect steep_grays([(0, 0), (200, 200), (255, 144)]) == [(200, 255)]
+}
+
+test "steep pairs come in order, and those that touch aren't merged" {
+  expect steep_grays([(0, 0), (9, 0), (10, 2), (11, 4), (253, 0), (254, 254), (255, 0)])
+    == [(9, 10), (10, 11), (253, 254), (254, 255)]
+}
