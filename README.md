@@ -27,7 +27,11 @@ A profile supplies the papers and the trade table, as [examples/inkjet.profile](
 
 `compare` reports, for each paper, both limiters' largest jumps on seven standard ramps or on yours, how many sampled colors would print differently, and the ink that the new limiter saves. A negative saving means more ink. With the example's matte paper, the largest jump falls from 12 to 3, and colored ink by 2.3%. Total ink rises by 1.0%, because the old limiter cuts well below the limit and thins black. [examples/inkjet.report](examples/inkjet.report) is the whole report.
 
-Jumps are only measured on those ramps. If your table has a row where BLACK moves by more than GRAY does, other gradients can have bands that the report doesn't show, so try your own with `--ramp`.
+Jumps are only measured on those ramps, and a steep table can draw bands elsewhere. Two neighboring rows are steep if BLACK rises or falls between them by more than GRAY rises. `compare` still succeeds, but begins its output with a line for each such pair:
+
+    Warning: the trade table is steep from gray 99 to 100, so gradients may have bands that this report doesn't show.
+
+If you see one, try your own gradients with `--ramp`. `limit` and `changes` never warn.
 
 `changes` lists each sampled color that would print differently, in columns separated by tabs: the color, its old and new results, and the largest difference in one ink.
 
@@ -52,6 +56,7 @@ For every profile that's accepted:
 - Its papers have the names and limits that were written, in order, and a percentage rounds down.
 - Its table follows the straight lines between the rows, to the nearest unit, with halves rounding up.
 - If BLACK never moves by more than GRAY does from one row to the next, the table moves by at most 1 from each gray to the next. So no gradient whose inks move in steps of 1 gets a jump above 5, on any paper. With rows up to N times as steep, the bound is 3 + 2N.
+- The warnings that are worked out for `compare` are empty exactly when no pair of rows is steep. If they're empty, no such gradient gets a jump above 5, on any paper.
 - `limit` and `changes` use that table, and the limit of the paper that was named.
 
 In the comparison, whatever the C code answers:
@@ -63,9 +68,9 @@ In the comparison, whatever the C code answers:
 - Each paper's tally takes in the whole of each batch that it's given. Its counts and its totals of colored and black ink are exact, and its largest difference is the first of the largest.
 
 ## What's only tested
-- **Reading.** That's the command line, lists of colors, splitting a profile into lines, and that a valid profile is accepted.
+- **Reading.** That's the command line, including the refusal of a repeated option, lists of colors, splitting a profile into lines, and that a valid profile is accepted.
 - **The joins between the proved parts.** These are the calls that pass the profile to a command, a file's colors to a batch, a batch to the tally or to the list of changes, and each paper and ramp to its report. Which papers and ramps `compare` picks is only tested too. All that `changes` prints is tested against a model.
-- **All printing,** including the report's sums for all inks and its savings.
+- **All printing,** including the report's sums for all inks and its savings. That `compare` prints its warnings, and which pairs they name, is tested on generated tables.
 - **The standard ramps and the example.** The tests check examples/inkjet.report, and the `limit` example and the figures for matte paper above.
 - **The limiter's exact amounts,** against a slow model.
 - **The C code,** by examples and against a copy of its arithmetic. Nothing is proved about it.

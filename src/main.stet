@@ -175,13 +175,14 @@ fn compare(printer: Profile, options: CompareOptions) {
   own_ramps = options.ramps.map(ramp => NamedRamp { name: "{ramp}", ramp })
   chosen_ramps = if own_ramps.is_empty() { ramps.standard } else { own_ramps }
   tallies = tally_samples(papers, printer.trades, options)
-  io.with_stdout(
-    add => for at, paper in papers {
+  io.with_stdout(add => {
+    add(report.warnings(printer.trades))
+    for at, paper in papers {
       jumps = chosen_ramps.map(each => (each.name, each.ramp.jumps(paper.limit, printer.trades)))
       if at > 0 { add("\n") }
       add(report.comparison(paper, jumps, tallies[at]))
     }
-  )
+  })
 }
 
 fn list_changes(printer: Profile, options: ChangesOptions) {

@@ -172,16 +172,107 @@ test "compare reports on the user's own ramp and colors" with scenarios {
   })
 }
 
+fn warning(from: Amount, to: Amount) -> Text {
+  "Warning: the trade table is steep from gray {from} to {to}, "
+    + "so gradients may have bands that this report doesn't show."
+}
+
 test "compare shows a band that the table makes the new limiter draw" with scenarios {
   with_tool(() => {
     write_file("cliff", "paper a 450\ntrade 0 0\ntrade 199 0\ntrade 200 40\ntrade 255 40\n")
     ramps = "--ramp 190,190,190,0:210,210,210,0 --ramp 0,0,0,0:9,9,9,9"
-    expect run_command("compare cliff {ramps} --step 255").stdout.lines()[1..5] == [
+    expect run_command("compare cliff {ramps} --step 255").stdout.lines()[..7] == [
+      warning(199, 200),
+      "",
+      "== a, limit 450 ==",
       "Largest jump in one ink      old  at             new  at",
       "190,190,190,0:210,210,210,0    8  192,192,192,0   40  200,200,200,0",
       "0,0,0,0:9,9,9,9                1  -                1  -",
       "",
     ]
+  })
+}
+
+const steep = "paper glossy 300%\ntrade 0 0\ntrade 99 0\ntrade 100 100\ntrade 255 255\n"
+
+test "compare warns of a steep table, and then reports as usual" with scenarios {
+  expected = """
+    Warning: the trade table is steep from gray 99 to 100, so gradients may have bands that this report doesn't show.
+
+    == glossy, limit 765 ==
+    Largest jump in one ink        old  at              new  at
+    255,255,0,222:255,255,255,222   10  255,255,36,222   33  255,255,100,222
+    0,0,0,0:0,0,0,255                1  -                 1  -
+
+    Colors sampled: 1
+    Over the limit: 1
+    Printed differently: 1
+    Largest difference in one ink: 65, at 255,255,255,255 (old 190,190,190,190, new 170,170,170,255)
+
+    Ink      unlimited  old  new  saved vs unlimited  saved vs old
+    colored        765  570  510         255 (33.3%)    60 (10.5%)
+    black          255  190  255            0 (0.0%)  -65 (-34.2%)
+    all          1,020  760  765         255 (25.0%)    -5 (-0.7%)
+
+    """
+  with_tool(() => {
+    write_file("steep", steep)
+    write_file("dark", "255,255,255,255\n")
+    ramps = "--ramp 255,255,0,222:255,255,255,222 --ramp 0,0,0,0:0,0,0,255"
+    expect run_command("compare steep {ramps} --colors dark") == CommandResult { stdout: expected }
+  })
+}
+
+test "the warnings come once, whichever papers, ramps and samples are chosen" with scenarios {
+  papers = each("", " --paper glossy")
+  ramps = each("", " --ramp 0,0,0,0:0,0,0,255")
+  colors = each("--step 255", "--colors swatches")
+  rows = "trade 0 0\ntrade 100 100\ntrade 150 49\ntrade 200 100\ntrade 255 155\n"
+  with_tool(() => {
+    write_file("zigzag", "paper matte 240%\npaper glossy 300%\n{rows}")
+    result = run_command("compare zigzag {colors}{papers}{ramps}")
+    expect result.exit_code == 0 and result.stderr == "" and result.stdout.count("Warning") == 2
+    expect result.stdout.starts_with("{warning(100, 150)}\n{warning(150, 200)}\n\n== ")
+  })
+}
+
+test "limit, changes and a compare that fails give no warning" with scenarios {
+  with_tool(() => {
+    write_file("steep", steep)
+    write_file("light", "0,0,0,255\n")
+    write_file("empty", "")
+    expect run_command("limit steep --paper glossy --colors light")
+      == CommandResult { stdout: "0,0,0,255\n" }
+    expect run_command("changes steep --paper glossy --colors light")
+      == CommandResult { stdout: "color\told\tnew\tdifference\n" }
+    expect run_command("compare steep --colors empty") == refused(1, "empty: {no_colors}")
+    expect run_command("compare steep --paper silk")
+      == refused(2, "there's no paper named silk, only glossy")
+  })
+}
+
+test "compare warns of just the steep pairs in any table" (drawn: List<(Amount, Amount)>)
+    with scenarios {
+  var written = "paper a 600\ntrade 0 0\n", expected = "", last_gray: Amount = 0, last_black = 0
+  for (gray, most) in drawn.sorted() + [(255, 128)] {
+    if gray == last_gray { continue }
+
+    black = min(most, gray)
+    written += "trade {gray} {black}\n"
+    run = gray - last_gray
+    if black > last_black + run or black < last_black - run {
+      expected += "{warning(last_gray, gray)}\n"
+    }
+
+    last_gray = gray
+    last_black = black
+  }
+
+  if expected != "" { expected += "\n" }
+  with_tool(() => {
+    write_file("any", written)
+    result = run_command("compare any --step 255 --ramp 0,0,0,0:0,0,0,1")
+    expect result.exit_code == 0 and result.stdout.cut_text("== a, limit 600 ==").0 == expected
   })
 }
 

@@ -1,8 +1,32 @@
 // Words the results of a comparison.
 import unicode
+import ./inks { Color, Limit, distance }
+import ./limiter
 import ./profile { Paper }
 import ./ramps { Jump, Jumps }
 import ./samples { Outcome, Tally }
+import ./trade_table { TradeTable }
+
+// Jumps are only measured on a few ramps, and those can miss the band that a steep table draws.
+pub fn warnings(trades: TradeTable) -> Text {
+  claim result.is_empty() == trade_table.rows_have_slope(trades.rows, 1)
+
+  var lines = ""
+  for (from, to) in trades.steep_pairs() {
+    lines += "Warning: the trade table is steep from gray {from.gray} to {to.gray}, "
+    lines += "so gradients may have bands that this report doesn't show.\n"
+  }
+
+  if lines.is_empty() { "" } else { lines + "\n" }
+}
+
+pub proof fn no_warning_means_no_band(a: Color, b: Color, limit: Limit, trades: TradeTable) {
+  require warnings(trades).is_empty(), distance(a, b) <= 1
+  claim distance(limiter.limit_color(a, limit, trades), limiter.limit_color(b, limit, trades)) <= 5
+
+  trade_table.gentle_rows_give_a_gentle_table(trades, trades.rows, 1)
+  limiter.gentle_table_draws_no_band(a, b, limit, trades, 1)
+}
 
 pub fn comparison(paper: Paper, ramps: [(Text, Jumps)], tally: Tally) -> Text {
   heading = "== {paper.name}, limit {paper.limit} =="
