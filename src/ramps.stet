@@ -145,6 +145,8 @@ proof fn steps_are_neighbors(ramp: Ramp, a: Color, b: Color, step: Int) {
     steps,
     1,
   )
+
+  // The prover can do without this step, but yellow is no different from the other inks.
   inks.line_keeps_its_slope(a.yellow, b.yellow, ramp.from.yellow, ramp.to.yellow, step, steps, 1)
 
   // The prover can do without this step, but black is no different from the other inks.
