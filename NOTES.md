@@ -11,12 +11,14 @@ None.
 5. Black text stays as dark as the paper allows: black is only cut when it's over the limit by itself.
 6. A smooth gradient stays smooth, unless the supplied table has a jump of its own.
 7. The comparison tells the truth: it lists every sampled color that would print differently, and no other.
-8. When `changes` or `compare` succeeds, it has compared at least one color, and has ignored no list that was named.
+8. When `changes` or `compare` succeeds, it has compared at least one color, and has ignored no list or file of pages that was named.
 9. If `compare` gives no warning, no gradient whose inks move in steps of 1 jumps by more than 5 under the new limiter, on any of the profile's papers.
+10. `limit --pages` writes only whole pages, in order and at their own sizes, and each pixel is exactly what its color gets in a list.
+11. Every pixel of every page is counted once, so the `pixels` column of `changes` adds up to "Printed differently" in `compare`.
 
 ## Other rules
 - A grid always includes 255, even if the step doesn't land on it. Its colors come in rising order, with black changing fastest and cyan slowest.
-- If jumps or differences tie for the largest, the first is reported. A jump's place is the color that it lands on, and a jump of 1 or less has none.
+- If jumps or differences tie for the largest, the first is reported. A jump's place is the color of a ramp, or the pixel of a page, that it lands on, and a jump of 1 or less has none.
 - A steep or falling trade table is accepted, since a measured one may be.
 - `compare` warns of each pair of neighboring rows that's steep, in the table's order, and doesn't merge pairs that touch. The warnings come once, whichever papers, ramps and samples are chosen, and one blank line follows the last.
 - The table gives the most that may be traded, and a color trades only what the paper needs. A whole trade just past the limit would draw a band there.
@@ -27,3 +29,8 @@ None.
 - A profile has to be UTF-8, even in its comments. Anything else is a mistake in the profile.
 - A paper's name is one word, is matched exactly, and can't be used twice in a profile.
 - A limit above 1020 (400%) is refused, since four inks can't reach it.
+- In a page's header, only spaces separate words. A tab or a CR makes the page bad, unless it's in a comment.
+- A header's comment has `#` as the very first byte of its line, and may hold any bytes up to the LF. A `#` after a space or a value makes the page bad.
+- A width or a height is plain digits, and may have leading zeros. `4`, `255` and the header's words have to be written just so, in capitals.
+- With `--pages`, `changes` prints nothing until it has read the whole file, so a file that can't be read gets no heading either.
+- A job that's cut off exactly between two pages is read as a shorter job, since PAM has no mark for the end.
