@@ -21,3 +21,43 @@ pub fn old_model(color: Color, limit: Limit) -> Color {
     color.black * scale / 256,
   )
 }
+
+// A page as the tests think of it. Its colors go row by row.
+pub data Picture { width: Int, colors: List<Color> }
+
+pub fn Picture.header(self) -> Text {
+  height = @colors.size / @width
+  "P7\nWIDTH {@width}\nHEIGHT {height}\nDEPTH 4\nMAXVAL 255\nTUPLTYPE CMYK\nENDHDR\n"
+}
+
+pub fn pam_of(pictures: [Picture]) -> List<u8> {
+  var file = List<u8>()
+  for picture in pictures {
+    file.extend(picture.header())
+    for Color { cyan, magenta, yellow, black } in picture.colors {
+      file.extend([u8(cyan), u8(magenta), u8(yellow), u8(black)])
+    }
+  }
+
+  file
+}
+
+pub type SmallSide = Int where 1 <= it <= 4
+pub type Nudge = Int where 0 <= it <= 2
+
+// A small page to generate. Its pixels stay near one color, so that they often repeat or are
+// close enough for a band.
+pub data Sketch { width: SmallSide, height: SmallSide, base: Color, nudges: [(Nudge, Nudge); 16] }
+
+pub fn Sketch.picture(self) -> Picture {
+  colors = @nudges[..@width * @height].map(
+    ((first, second)) => cmyk(
+      (@base.cyan + first) % 256,
+      (@base.magenta + first) % 256,
+      (@base.yellow + second) % 256,
+      (@base.black + second) % 256,
+    )
+  )
+
+  Picture { width: @width, colors }
+}

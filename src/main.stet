@@ -5,6 +5,8 @@ import ./batches { Batch }
 import ./comments
 import ./inks { Color, Limit }
 import ./limiter
+import ./pages { Page }
+import ./pam
 import ./profile { Paper, Profile }
 import ./ramps { NamedRamp, Ramp }
 import ./report
@@ -20,9 +22,10 @@ type Command =
   | changes(profile: cli.File, ChangesOptions)  // list the colors that would print differently
 
 data LimitOptions {
-  paper: Text,        // one of the profile's papers
-  colors: cli.File?,  // a C,M,Y,K on each line (default: standard input)
-}
+  paper: Text,             // one of the profile's papers
+  colors: cli.File?,       // a C,M,Y,K on each line (default: standard input)
+  pages: cli.FileOrDash?,  // limit these CMYK pages in PAM format instead (- is standard input)
+} where pages is none or colors is none, "--pages and --colors can't be used together"
 
 data CompareOptions {
   paper: Text?,       // one of the profile's papers (default: each of them)
@@ -47,7 +50,9 @@ CompareOptions is cli.Cli {
   paper as "--paper NAME", ramps as "--ramp FROM:TO", step as "--step N", colors as "--colors FILE"
 }
 
-LimitOptions is cli.Cli { paper as "--paper NAME", colors as "--colors FILE" }
+LimitOptions is cli.Cli {
+  paper as "--paper NAME", colors as "--colors FILE", pages as "--pages FILE"
+}
 
 type Failure = bad_file(LogLine) | no_colors(LogLine) | unknown_paper(LogLine)
 
@@ -128,12 +133,40 @@ fn each_batch<E>(file: cli.File?, step: Step?, visit: fn([Color]) fails E | io.E
   }
 }
 
+fn name_of(file: cli.FileOrDash) -> LogLine {
+  if file.file() is some(named) { "{named}" } else { "standard input" }
+}
+
+// Visits each page, with its number, once the whole of it has been read.
+fn each_page<E>(file: cli.FileOrDash, visit: fn(Int, take Page) fails E) {
+  var input = io.reader_or_stdin(file.path()), number = 1
+  loop {
+    next = pam.read_page(edit input) catch pam.Problem(problem) {
+      fail Failure.bad_file("{name_of(file)}: page {number}: {problem.message}")
+    }
+
+    some(page) = take next else break
+    visit(number, page)
+    number += 1
+  }
+}
+
+fn limit_pages(file: cli.FileOrDash, limit: Limit, trades: TradeTable) {
+  io.with_stdout(add => each_page(file, (_, take page) => {
+    page.limit(limit, trades)
+    add(pam.header(page))
+    add(page.bytes)
+  }))
+}
+
 fn limit_colors(printer: Profile, options: LimitOptions) {
   claim before limiter.limit_color(_, limit, trades) {
     is_for_paper(limit, trades, printer, options.paper)
   }
 
   paper = find_paper(printer.papers, options.paper)
+  if options.pages is some(file) { return limit_pages(file, paper.limit, printer.trades) }
+
   io.with_stdout(add => each_color(options.colors, color => {
     add("{limiter.limit_color(color, paper.limit, printer.trades)}\n")
   }))

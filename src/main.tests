@@ -1,6 +1,6 @@
 // These tests run the real main on a simulated machine.
 import server/scenarios { CommandResult, run_command, start_command, write_file }
-import ./helpers { old_model, table_of }
+import ./helpers { Picture, Sketch, old_model, pam_of, table_of }
 import ./inks { Amount, cmyk }
 
 const printer = "paper plain 200%\npaper matte 612\ntrade 0 0\ntrade 255 255\n"
@@ -527,5 +527,177 @@ test "README.md's example of limit is what the tool prints" with scenarios {
     expect readme.contains(
       "{command}\n" + printed.lines().map(line => "    {line}\n").join("") + "\n"
     )
+  })
+}
+
+// In these tests, most pages are written as text: "ddd(" is the pixel 100,100,100,40.
+const thin =
+  "paper thin 300\npaper matte 240%\ntrade 0 0\ntrade 60 0\ntrade 160 60\ntrade 255 150\n"
+
+const limit_job = "limit thin --paper thin --pages job.pam"
+
+fn page(width: Int, height: Int, pixels: Str) -> Text {
+  "P7\nWIDTH {width}\nHEIGHT {height}\nDEPTH 4\nMAXVAL 255\nTUPLTYPE CMYK\nENDHDR\n{pixels}"
+}
+
+fn with_job(job: [u8], scene: fn()) {
+  with_tool(() => {
+    write_file("thin", thin)
+    write_file("job.pam", job)
+    scene()
+  })
+}
+
+// For a command that succeeds, and whose output needn't be text.
+fn printed_bytes(command: Str) -> List<u8> {
+  process = start_command(command)
+  expect process.wait_for_exit(1m) == 0
+  process.stdout_bytes()
+}
+
+test "limit writes each page with a plain header, from a file or standard input" with scenarios {
+  header =
+    "P7\n# from the driver\nTUPLTYPE CMYK\n\n  HEIGHT  2 \nMAXVAL 255\nWIDTH 2\nDEPTH 4\nENDHDR\n"
+  job = header + "\n# Addd(xn2F\u{0}\u{0}\u{0}\u{7f}" + page(3, 1, "ZZZZ\n# Addd(")
+  stdout = page(2, 2, "\n# APPP<cZ)F\u{0}\u{0}\u{0}\u{7f}") + page(3, 1, "@@@l\n# APPP<")
+  with_job(job, () => {
+    expect run_command(limit_job) == CommandResult { stdout }
+    expect run_command("limit thin --paper thin --pages -", input: job) == CommandResult { stdout }
+  })
+}
+
+test "each pixel gets what its color gets in a list" (sketches: List<Sketch>, limit: Limit)
+    with scenarios {
+  pictures = sketches.map(sketch => sketch.picture())
+  with_job(pam_of(pictures), () => {
+    write_file("any", "paper other 7\npaper a {limit}\ntrade 0 0\ntrade 255 200\n")
+    list = pictures.flat_map(picture => picture.colors).map(color => "{color}\n").join("")
+    output = run_command("limit any --paper a", input: list).stdout
+    var listed = output.lines().filter_map(line => inks.parse_color(line)).reversed()
+    expected = pictures.map(picture => Picture {
+      width: picture.width,
+      colors: picture.colors.map(_ => listed.pop() else panic("a color is missing")),
+    })
+
+    expect printed_bytes("limit any --paper a --pages job.pam") == pam_of(expected)
+  })
+}
+
+test "a page can be 20000 pixels wide or high" with scenarios {
+  (width, height) = each((20000, 1), (1, 20000))
+  with_job(page(width, height, "ddd(".repeat(20000)), () => {
+    expect run_command(limit_job)
+      == CommandResult { stdout: page(width, height, "PPP<".repeat(20000)) }
+  })
+}
+
+test "a header may have extra spaces, blank lines and any comment" with scenarios {
+  (plain, varied) = each(
+    ("WIDTH 1", "  WIDTH   001  "),
+    ("DEPTH 4", "   \nDEPTH 4\n"),
+    ("MAXVAL 255", "#ENDHDR\n#\n# WIDTH 2\r\tDEPTH 3\nMAXVAL 255"),
+    ("ENDHDR", " ENDHDR "),
+  )
+  job = concat([page(1, 1, "ddd(").replace(plain, varied)])
+    .replace("P7\n", ['P', '7', '\n', '#', 0xff, '\n'])
+  with_job(job, () => {
+    expect run_command(limit_job) == CommandResult { stdout: page(1, 1, "PPP<") }
+  })
+}
+
+// What a command that has printed nothing says of a bad page in job.pam.
+fn bad_page(number: Int, problem: pam.Problem) -> CommandResult {
+  refused(1, "job.pam: page {number}: {problem.message}")
+}
+
+test "any other header is a bad page" with scenarios {
+  mistakes: List<(Str, Str, pam.Problem)> = [
+    ("P7", "P6", :no_start),
+    ("P7", "P7 ", :no_start),
+    ("P7", "P7\r", :no_start),
+    ("P7", "\nP7", :no_start),
+    ("P7", "# note\nP7", :no_start),
+    ("P7", "\u{feff}P7", :no_start),
+    ("P7", "P7\nP7", :unknown_line),
+    ("WIDTH 1", "WIDTH 0", :bad_side),
+    ("WIDTH 1", "WIDTH 20001", :bad_side),
+    ("WIDTH 1", "WIDTH +1", :bad_side),
+    ("WIDTH 1", "WIDTH 1\r", :bad_side),
+    ("HEIGHT 1", "HEIGHT 20001", :bad_side),
+    ("HEIGHT 1", "HEIGHT 18446744073709551617", :bad_side),
+    ("WIDTH 1", "WIDTH", :unknown_line),
+    ("WIDTH 1", "WIDTH\t1", :unknown_line),
+    ("WIDTH 1", "width 1", :unknown_line),
+    ("WIDTH 1", "WIDTH 1 # note", :unknown_line),
+    ("WIDTH 1", " # note\nWIDTH 1", :unknown_line),
+    ("DEPTH 4", "DEPTH 3", :unknown_line),
+    ("MAXVAL 255", "MAXVAL 65535", :unknown_line),
+    ("CMYK", "RGB_ALPHA", :unknown_line),
+    ("CMYK", "CMYK ALPHA", :unknown_line),
+    ("ENDHDR", "ENDHDR\r", :unknown_line),
+    ("ENDHDR", "ENDHDR 1", :unknown_line),
+  ]
+  (right, wrong, problem) = mistakes[each(0..mistakes.size)]
+  with_job(page(1, 1, "ddd(").replace(right, wrong), () => {
+    expect run_command(limit_job) == bad_page(1, problem)
+  })
+}
+
+test "a header has each of its lines once" with scenarios {
+  line = each("WIDTH 1\n", "HEIGHT 1\n", "DEPTH 4\n", "MAXVAL 255\n", "TUPLTYPE CMYK\n")
+  (times, problem) = each((0, pam.Problem.missing_line), (2, pam.Problem.repeated_line))
+  with_job(page(1, 1, "ddd(").replace(line, line.repeat(times)), () => {
+    expect run_command(limit_job) == bad_page(1, problem)
+  })
+}
+
+test "limit writes the pages before one that's cut short, and none of that one" with scenarios {
+  second = page(2, 2, "xn2FZZZZddd(\n# A")
+  kept = each(1..second.size)
+  with_job(page(2, 1, "ddd(\n# A") + second.first_bytes(kept), () => {
+    refusal = bad_page(2, if kept < 3 { :no_start } else { :cut_short })
+    expect run_command(limit_job) == CommandResult { ..refusal, stdout: page(2, 1, "PPP<\n# A") }
+  })
+}
+
+test "whatever follows a page has to be another page" (ending: List<u8>) with scenarios {
+  with_job(concat([page(1, 1, "ddd("), each("\n", "P7\n"), ending]), () => {
+    result = run_command(limit_job)
+    expect result.exit_code == 1 and result.stdout == page(1, 1, "PPP<")
+    expect result.stderr.starts_with("inklimit: job.pam: page 2: ")
+  })
+}
+
+test "limit passes each page on before the next one has come" with scenarios {
+  with_job("", () => {
+    process = start_command("limit thin --paper thin --pages -")
+    process.type_text(page(1, 1, "ddd("))
+    expect process.wait_for_exit(1s) is none and process.stdout() == page(1, 1, "PPP<")
+
+    process.type_text(page(2, 1, "ddd("))
+    process.close_input()
+    expect process.wait_for_exit(1s) == 1 and process.stdout() == page(1, 1, "PPP<")
+    expect process.stderr() == "inklimit: standard input: page 2: it's cut short\n"
+  })
+}
+
+test "an empty file of pages is like a list with no colors" with scenarios {
+  with_job("", () => { expect run_command(limit_job) == CommandResult {} })
+}
+
+test "a file of pages that can't be read isn't taken for a bad or an empty one" with scenarios {
+  command = "limit"
+  with_tool(() => {
+    expect run_command("{command} printer --paper matte --pages x")
+      == refused(2, "\"x\": no such file or folder")
+  })
+}
+
+test "--pages can't be repeated, or given with other samples" with scenarios {
+  (command, others) = each(("limit", "--pages job.pam"), ("limit", "--colors swatches"))
+  options = each("--pages job.pam {others}", "{others} --pages job.pam")
+  with_job(page(1, 1, "ddd("), () => {
+    result = run_command("{command} thin --paper thin {options}")
+    expect result.exit_code == 2 and result.stdout == "" and result.stderr.contains("--pages")
   })
 }

@@ -1,0 +1,36 @@
+// A page of a job, as a CMYK image.
+import ./inks { Color, Limit, cmyk }
+import ./limiter
+import ./trade_table { TradeTable }
+
+// A width or a height, in pixels.
+pub type Side = Int where 1 <= it <= 20_000
+
+// The pixels go row by row from the top left, as four bytes each: C, M, Y, K.
+pub data Page { width: Side, height: Side, bytes: List<u8> } where bytes.size == 4 * width * height
+
+spec fn color_in(bytes: [u8], pixel: Int) -> Color {
+  cmyk(bytes[4 * pixel], bytes[4 * pixel + 1], bytes[4 * pixel + 2], bytes[4 * pixel + 3])
+}
+
+// Limits every pixel. It's done in place, since a page can take over a gigabyte.
+pub fn Page.limit(edit self, limit: Limit, trades: TradeTable) {
+  claim @width == old @width and @height == old @height
+  claim every pixel in 0..@width * @height {
+    color_in(@bytes, pixel) == limiter.limit_color(color_in(old @bytes, pixel), limit, trades)
+  }
+
+  limit_pixels(edit @bytes, limit, trades)
+}
+
+fn limit_pixels(edit bytes: [u8], limit: Limit, trades: TradeTable) {
+  for pixel in 0..bytes.size / 4 {
+    at = 4 * pixel
+    color = cmyk(bytes[at], bytes[at + 1], bytes[at + 2], bytes[at + 3])
+    limited = limiter.limit_color(color, limit, trades)
+    bytes[at] = u8(limited.cyan)
+    bytes[at + 1] = u8(limited.magenta)
+    bytes[at + 2] = u8(limited.yellow)
+    bytes[at + 3] = u8(limited.black)
+  }
+}
