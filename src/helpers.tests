@@ -30,6 +30,8 @@ pub fn Picture.header(self) -> Text {
   "P7\nWIDTH {@width}\nHEIGHT {height}\nDEPTH 4\nMAXVAL 255\nTUPLTYPE CMYK\nENDHDR\n"
 }
 
+pub fn Picture.place(self, page: Int, at: Int) -> Text { "{page}:{at % @width},{at / @width}" }
+
 pub fn pam_of(pictures: [Picture]) -> List<u8> {
   var file = List<u8>()
   for picture in pictures {

@@ -5,6 +5,7 @@ import ./batches { Batch }
 import ./comments
 import ./inks { Color, Limit }
 import ./limiter
+import ./page_changes { PageChanges }
 import ./pages { Page }
 import ./pam
 import ./profile { Paper, Profile }
@@ -35,15 +36,19 @@ data CompareOptions {
 } where step is none or colors is none, "--step and --colors can't be used together"
 
 data ChangesOptions {
-  paper: Text,        // one of the profile's papers
-  step: Step?,        // sample every Nth amount of each ink (default: 15)
-  colors: cli.File?,  // sample this file's colors instead
-} where step is none or colors is none, "--step and --colors can't be used together"
+  paper: Text,             // one of the profile's papers
+  step: Step?,             // sample every Nth amount of each ink (default: 15)
+  colors: cli.File?,       // sample this file's colors instead
+  pages: cli.FileOrDash?,  // sample these CMYK pages in PAM format instead (- is standard input)
+}
+  where pages is none or (step is none and colors is none),
+    "--pages can't be used with --step or --colors",
+    step is none or colors is none, "--step and --colors can't be used together"
 
 Command is cli.Cli
 
 ChangesOptions is cli.Cli {
-  paper as "--paper NAME", step as "--step N", colors as "--colors FILE"
+  paper as "--paper NAME", step as "--step N", colors as "--colors FILE", pages as "--pages FILE"
 }
 
 CompareOptions is cli.Cli {
@@ -151,6 +156,19 @@ fn each_page<E>(file: cli.FileOrDash, visit: fn(Int, take Page) fails E) {
   }
 }
 
+// Like `each_page`, but a comparison needs at least one.
+fn each_sampled_page<E>(file: cli.FileOrDash, visit: fn(Int, Page) fails E) {
+  var has_pages = false
+  each_page(file, (number, page) => {
+    has_pages = true
+    visit(number, page)
+  })
+
+  if not has_pages {
+    fail Failure.no_colors("{name_of(file)}: there are no colors in it")
+  }
+}
+
 fn limit_pages(file: cli.FileOrDash, limit: Limit, trades: TradeTable) {
   io.with_stdout(add => each_page(file, (_, take page) => {
     page.limit(limit, trades)
@@ -218,13 +236,24 @@ fn compare(printer: Profile, options: CompareOptions) {
   })
 }
 
+fn list_page_changes(file: cli.FileOrDash, limit: Limit, trades: TradeTable) {
+  var changes = PageChanges.new()
+  each_sampled_page(file, (number, page) => changes.add_page(number, page, limit, trades))
+  io.with_stdout(add => {
+    add(report.used_change_heading)
+    changes.each_by_use(change => add(report.used_change_line(change)))
+  })
+}
+
 fn list_changes(printer: Profile, options: ChangesOptions) {
-  claim if succeeds { has_sampled(options.colors, options.step) }
+  claim if succeeds and options.pages is none { has_sampled(options.colors, options.step) }
   claim before samples.outcomes(_, limit, trades) {
     is_for_paper(limit, trades, printer, options.paper)
   }
 
   paper = find_paper(printer.papers, options.paper)
+  if options.pages is some(file) { return list_page_changes(file, paper.limit, printer.trades) }
+
   io.with_stdout(add => {
     // The heading waits, since a list with no colors is the one case that doesn't get it.
     var unprinted_heading: Str = report.change_heading

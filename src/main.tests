@@ -535,6 +535,7 @@ const thin =
   "paper thin 300\npaper matte 240%\ntrade 0 0\ntrade 60 0\ntrade 160 60\ntrade 255 150\n"
 
 const limit_job = "limit thin --paper thin --pages job.pam"
+const list_job = "changes thin --paper thin --pages job.pam"
 
 fn page(width: Int, height: Int, pixels: Str) -> Text {
   "P7\nWIDTH {width}\nHEIGHT {height}\nDEPTH 4\nMAXVAL 255\nTUPLTYPE CMYK\nENDHDR\n{pixels}"
@@ -682,11 +683,14 @@ test "limit passes each page on before the next one has come" with scenarios {
 }
 
 test "an empty file of pages is like a list with no colors" with scenarios {
-  with_job("", () => { expect run_command(limit_job) == CommandResult {} })
+  with_job("", () => {
+    expect run_command(limit_job) == CommandResult {}
+    expect run_command(list_job) == refused(1, "job.pam: there are no colors in it")
+  })
 }
 
 test "a file of pages that can't be read isn't taken for a bad or an empty one" with scenarios {
-  command = "limit"
+  command = each("limit", "changes")
   with_tool(() => {
     expect run_command("{command} printer --paper matte --pages x")
       == refused(2, "\"x\": no such file or folder")
@@ -694,10 +698,82 @@ test "a file of pages that can't be read isn't taken for a bad or an empty one" 
 }
 
 test "--pages can't be repeated, or given with other samples" with scenarios {
-  (command, others) = each(("limit", "--pages job.pam"), ("limit", "--colors swatches"))
+  (command, others) = each(
+    ("limit", "--pages job.pam"),
+    ("limit", "--colors swatches"),
+    ("changes", "--pages job.pam"),
+    ("changes", "--colors swatches"),
+    ("changes", "--step 5"),
+    ("changes", "--step 5 --colors swatches"),
+  )
   options = each("--pages job.pam {others}", "{others} --pages job.pam")
   with_job(page(1, 1, "ddd("), () => {
     result = run_command("{command} thin --paper thin {options}")
     expect result.exit_code == 2 and result.stdout == "" and result.stderr.contains("--pages")
+  })
+}
+
+test "changes lists each color of a job once, with the most used first" with scenarios {
+  job = page(3, 2, "\n# A\n# Axn2Fddd(\n# AZZZZ") + page(1, 5, "ZZZZddd(\n# Axn2FZZZZ")
+  stdout = "color\told\tnew\tdifference\tpixels\tfirst\n"
+    + "90,90,90,90\t70,70,70,70\t64,64,64,108\t38\t3\t1:2,1\n"
+    + "120,110,50,70\t102,93,42,59\t99,90,41,70\t11\t2\t1:2,0\n"
+    + "100,100,100,40\t85,85,85,34\t80,80,80,60\t26\t2\t1:0,1\n"
+  with_job(job, () => {
+    expect run_command(list_job) == CommandResult { stdout }
+    expect run_command("changes thin --paper thin --pages -", input: job)
+      == CommandResult { stdout }
+  })
+}
+
+test "a count of pixels is in plain digits" with scenarios {
+  with_job(page(20000, 1, "ddd(".repeat(19999) + "ZZZZ"), () => {
+    expect run_command(list_job).stdout
+        .lines()[1..]
+        .map(line => line.split('\t').list()[4..].join(" "))
+      == ["19999 1:0,0", "1 1:19999,0"]
+  })
+}
+
+test "a comparison prints nothing if any page is bad" with scenarios {
+  good = page(1, 1, "ddd(") + page(1, 1, "xn2F")
+  (third, problem) = each(
+    (page(1, 1, "ZZZZ").replace("CMYK", "RGB_ALPHA"), pam.Problem.unknown_line),
+    (page(1, 2, "ZZZZZZZ"), pam.Problem.cut_short),
+    ("\n", pam.Problem.no_start),
+  )
+  with_job(good + third, () => { expect run_command(list_job) == bad_page(3, problem) })
+}
+
+// What `changes --pages` should print, for a table that rises in a straight line to 200.
+fn page_listing(pictures: [Picture], limit: Limit) -> Text {
+  var pixels = List<(Color, Text)>()
+  for index, picture in pictures {
+    for at, color in picture.colors { pixels.push((color, picture.place(index + 1, at))) }
+  }
+
+  var printed = "color\told\tnew\tdifference\tpixels\tfirst\n"
+  for count in reverse 1..=pixels.size {
+    for at, (color, place) in pixels {
+      if pixels[..at].any(pixel => pixel.0 == color) { continue }
+      if pixels.count(pixel => pixel.0 == color) != count { continue }
+      if listing([color], limit, 200).stdout.lines() is [_, line] {
+        printed += "{line}\t{count}\t{place}\n"
+      }
+    }
+  }
+
+  printed
+}
+
+test "changes agrees with a model on any pages" (sketches: [Sketch; 3], limit: Limit)
+    with scenarios {
+  // The first page comes again, turned into one column, so that pages share colors.
+  first = sketches[0].picture()
+  pictures = sketches.map(sketch => sketch.picture()) + [Picture { ..first, width: 1 }]
+  with_job(pam_of(pictures), () => {
+    write_file("any", "paper other 7\npaper a {limit}\ntrade 0 0\ntrade 255 200\n")
+    expect run_command("changes any --paper a --pages job.pam")
+      == CommandResult { stdout: page_listing(pictures, limit) }
   })
 }

@@ -9,8 +9,25 @@ pub type Side = Int where 1 <= it <= 20_000
 // The pixels go row by row from the top left, as four bytes each: C, M, Y, K.
 pub data Page { width: Side, height: Side, bytes: List<u8> } where bytes.size == 4 * width * height
 
+// A pixel's place in a job. Pages count from 1, and x and y from 0.
+pub data Place { page: Int, x: u16, y: u16 }
+
+pub Place is Shown {
+  fn text(self) -> Text { "{@page}:{@x},{@y}" }
+}
+
 spec fn color_in(bytes: [u8], pixel: Int) -> Color {
   cmyk(bytes[4 * pixel], bytes[4 * pixel + 1], bytes[4 * pixel + 2], bytes[4 * pixel + 3])
+}
+
+pub fn Page.row(self, y: Int) -> List<Color> {
+  require 0 <= y < @height
+
+  bytes = @bytes[4 * @width * y..4 * @width * (y + 1)]
+  List.filled_by(
+    @width,
+    x => cmyk(bytes[4 * x], bytes[4 * x + 1], bytes[4 * x + 2], bytes[4 * x + 3]),
+  )
 }
 
 // Limits every pixel. It's done in place, since a page can take over a gigabyte.

@@ -2,6 +2,7 @@
 import unicode
 import ./inks { Color, Limit, distance }
 import ./limiter
+import ./page_changes { UsedChange }
 import ./profile { Paper }
 import ./ramps { Jump, Jumps }
 import ./samples { Outcome, Tally }
@@ -95,4 +96,10 @@ pub const change_heading = "color\told\tnew\tdifference\n"
 
 pub fn change_line(change: Outcome) -> Text {
   "{change.color}\t{change.by_old}\t{change.by_new}\t{change.difference()}\n"
+}
+
+pub const used_change_heading = "color\told\tnew\tdifference\tpixels\tfirst\n"
+
+pub fn used_change_line(change: UsedChange) -> Text {
+  "{change_line(change.outcome).trim_end()}\t{change.pixels}\t{change.first}\n"
 }

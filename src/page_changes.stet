@@ -1,0 +1,57 @@
+// Gathers the colors in a job's pages that would print differently, with how much each is used.
+import ./inks { Color, Limit, cmyk }
+import ./pages { Page, Place }
+import ./samples { Outcome }
+import ./trade_table { TradeTable }
+
+// A color in an eighth of a Color's room, since a job's photographs can have tens of millions.
+type Packed = [u8; 4]
+
+fn pack(color: Color) -> Packed {
+  [u8(color.cyan), u8(color.magenta), u8(color.yellow), u8(color.black)]
+}
+
+fn unpack(packed: Packed) -> Color { cmyk(packed[0], packed[1], packed[2], packed[3]) }
+
+data Entry { by_old: Packed, by_new: Packed, pixels: Int, first: Place }
+
+// The entries are in the order of their first places.
+pub type PageChanges { entries: Map<Packed, Entry> }
+
+pub fn PageChanges.new() -> PageChanges { PageChanges { entries: Map() } }
+
+fn PageChanges.add(edit self, outcome: Outcome, place: Place) {
+  if outcome.difference() == 0 { return }
+
+  unused = Entry {
+    by_old: pack(outcome.by_old),
+    by_new: pack(outcome.by_new),
+    pixels: 0,
+    first: place,
+  }
+
+  @entries.get_or_insert(pack(outcome.color), unused).pixels += 1
+}
+
+pub fn PageChanges.add_page(edit self, number: Int, page: Page, limit: Limit, trades: TradeTable) {
+  for y in 0..page.height {
+    for x, outcome in samples.outcomes(page.row(y), limit, trades) {
+      @add(outcome, Place { page: number, x: u16(x), y: u16(y) })
+    }
+  }
+}
+
+// A color that would print differently, how many pixels have it, and the first of those.
+pub data UsedChange { outcome: Outcome, pixels: Int, first: Place }
+
+// Visits the most used color first. The sort is stable, so ties go by first place.
+pub fn PageChanges.each_by_use<E>(self, visit: fn(UsedChange) fails E) {
+  var order = List.filled_by(@entries.size, at => at)
+  order.sort_by_int(at => -@entries.value_at(at).pixels)
+  for at in order {
+    Entry { by_old, by_new, pixels, first } = @entries.value_at(at)
+    color = unpack(@entries.key_at(at))
+    outcome = Outcome { color, by_old: unpack(by_old), by_new: unpack(by_new) }
+    visit(UsedChange { outcome, pixels, first })
+  }
+}
