@@ -1,7 +1,7 @@
 # Notes
 
 ## Open questions
-None.
+- Should every report round a percentage's exact half in the same way? The ticket for pages has a case that prints a saving of -76.25% as `-76.2%`. The same colors in a list have always given `-76.3%`, and that ticket says that answers without `--pages` stay as they were. So for now, a report on pages rounds a half to even, as C's printf does, and any other rounds it away from zero. If one way will do, `Ties` in src/report.stet can go.
 
 ## Rules that must always hold
 1. The four inks never add up to more than the paper's limit.

@@ -6,6 +6,7 @@ import ./comments
 import ./inks { Color, Limit }
 import ./limiter
 import ./page_changes { PageChanges }
+import ./page_jumps { PageJumps }
 import ./pages { Page }
 import ./pam
 import ./profile { Paper, Profile }
@@ -29,11 +30,15 @@ data LimitOptions {
 } where pages is none or colors is none, "--pages and --colors can't be used together"
 
 data CompareOptions {
-  paper: Text?,       // one of the profile's papers (default: each of them)
-  ramps: List<Ramp>,  // a ramp to use in place of the standard ones, as C,M,Y,K:C,M,Y,K
-  step: Step?,        // sample every Nth amount of each ink (default: 15)
-  colors: cli.File?,  // sample this file's colors instead
-} where step is none or colors is none, "--step and --colors can't be used together"
+  paper: Text?,            // one of the profile's papers (default: each of them)
+  ramps: List<Ramp>,       // a ramp to use in place of the standard ones, as C,M,Y,K:C,M,Y,K
+  step: Step?,             // sample every Nth amount of each ink (default: 15)
+  colors: cli.File?,       // sample this file's colors instead
+  pages: cli.FileOrDash?,  // sample these CMYK pages in PAM format instead (- is standard input)
+}
+  where pages is none or (step is none and colors is none),
+    "--pages can't be used with --step or --colors",
+    step is none or colors is none, "--step and --colors can't be used together"
 
 data ChangesOptions {
   paper: Text,             // one of the profile's papers
@@ -52,7 +57,11 @@ ChangesOptions is cli.Cli {
 }
 
 CompareOptions is cli.Cli {
-  paper as "--paper NAME", ramps as "--ramp FROM:TO", step as "--step N", colors as "--colors FILE"
+  paper as "--paper NAME",
+  ramps as "--ramp FROM:TO",
+  step as "--step N",
+  colors as "--colors FILE",
+  pages as "--pages FILE"
 }
 
 LimitOptions is cli.Cli {
@@ -219,19 +228,40 @@ fn tally_batch(edit tallies: List<Tally>, colors: [Color], papers: [Paper], trad
   for at, paper in papers { tallies[at].add_all(colors, paper.limit, trades) }
 }
 
+// Returns each paper's tally, and each paper's jumps on every page.
+fn tally_pages(
+  file: cli.FileOrDash,
+  papers: [Paper],
+  trades: TradeTable,
+) -> (List<Tally>, List<List<PageJumps>>) {
+  var tallies = papers.map(_ => Tally {}), jumps = papers.map(_ => List<PageJumps>())
+  each_sampled_page(file, (number, page) => {
+    for at, paper in papers {
+      jumps[at].push(page_jumps.tally_page(edit tallies[at], number, page, paper.limit, trades))
+    }
+  })
+
+  (tallies, jumps)
+}
+
 fn compare(printer: Profile, options: CompareOptions) {
-  claim if succeeds { has_sampled(options.colors, options.step) }
+  claim if succeeds and options.pages is none { has_sampled(options.colors, options.step) }
 
   papers = chosen_papers(printer, options.paper)
   own_ramps = options.ramps.map(ramp => NamedRamp { name: "{ramp}", ramp })
   chosen_ramps = if own_ramps.is_empty() { ramps.standard } else { own_ramps }
-  tallies = tally_samples(papers, printer.trades, options)
+  (tallies, jumps_on_pages) = if options.pages is some(file) {
+    tally_pages(file, papers, printer.trades)
+  } else {
+    (tally_samples(papers, printer.trades, options), papers.map(_ => List<PageJumps>()))
+  }
+
   io.with_stdout(add => {
     add(report.warnings(printer.trades))
     for at, paper in papers {
       jumps = chosen_ramps.map(each => (each.name, each.ramp.jumps(paper.limit, printer.trades)))
       if at > 0 { add("\n") }
-      add(report.comparison(paper, jumps, tallies[at]))
+      add(report.comparison(paper, jumps, jumps_on_pages[at], tallies[at]))
     }
   })
 }

@@ -535,6 +535,7 @@ const thin =
   "paper thin 300\npaper matte 240%\ntrade 0 0\ntrade 60 0\ntrade 160 60\ntrade 255 150\n"
 
 const limit_job = "limit thin --paper thin --pages job.pam"
+const compare_job = "compare thin --pages job.pam"
 const list_job = "changes thin --paper thin --pages job.pam"
 
 fn page(width: Int, height: Int, pixels: Str) -> Text {
@@ -686,11 +687,16 @@ test "an empty file of pages is like a list with no colors" with scenarios {
   with_job("", () => {
     expect run_command(limit_job) == CommandResult {}
     expect run_command(list_job) == refused(1, "job.pam: there are no colors in it")
+
+    write_file("steep", steep)
+    expect run_command("compare steep --pages job.pam") == run_command(list_job)
+    expect run_command("compare steep --pages -")
+      == refused(1, "standard input: there are no colors in it")
   })
 }
 
 test "a file of pages that can't be read isn't taken for a bad or an empty one" with scenarios {
-  command = each("limit", "changes")
+  command = each("limit", "changes", "compare")
   with_tool(() => {
     expect run_command("{command} printer --paper matte --pages x")
       == refused(2, "\"x\": no such file or folder")
@@ -705,6 +711,10 @@ test "--pages can't be repeated, or given with other samples" with scenarios {
     ("changes", "--colors swatches"),
     ("changes", "--step 5"),
     ("changes", "--step 5 --colors swatches"),
+    ("compare", "--pages job.pam"),
+    ("compare", "--colors swatches"),
+    ("compare", "--step 5"),
+    ("compare", "--step 5 --colors swatches"),
   )
   options = each("--pages job.pam {others}", "{others} --pages job.pam")
   with_job(page(1, 1, "ddd("), () => {
@@ -775,5 +785,143 @@ test "changes agrees with a model on any pages" (sketches: [Sketch; 3], limit: L
     write_file("any", "paper other 7\npaper a {limit}\ntrade 0 0\ntrade 255 200\n")
     expect run_command("changes any --paper a --pages job.pam")
       == CommandResult { stdout: page_listing(pictures, limit) }
+  })
+}
+
+test "compare counts each pixel, and gives each page a row of jumps" with scenarios {
+  expected = """
+    == thin, limit 300 ==
+    Largest jump in one ink  old  at     new  at
+    0,0,0,0:0,0,0,255          1  -        1  -
+    page 1                     6  1:1,1    2  1:1,1
+    page 2                     0  -        0  -
+    page 3                     0  -        0  -
+
+    Colors sampled: 12
+    Over the limit: 8
+    Printed differently: 8
+    Largest difference in one ink: 37, at 88,88,88,88 (old 68,68,68,68, new 65,65,65,105)
+
+    Ink      unlimited    old    new  saved vs unlimited   saved vs old
+    colored      2,251  1,876  1,714         537 (23.9%)     162 (8.6%)
+    black        1,083    958  1,214       -131 (-12.1%)  -256 (-26.7%)
+    all          3,334  2,834  2,928         406 (12.2%)    -94 (-3.3%)
+
+    == matte, limit 612 ==
+    Largest jump in one ink  old  at  new  at
+    0,0,0,0:0,0,0,255          1  -     1  -
+    page 1                     1  -     1  -
+    page 2                     0  -     0  -
+    page 3                     0  -     0  -
+
+    Colors sampled: 12
+    Over the limit: 0
+    Printed differently: 0
+
+    Ink      unlimited    old    new  saved vs unlimited  saved vs old
+    colored      2,251  2,251  2,251            0 (0.0%)      0 (0.0%)
+    black        1,083  1,083  1,083            0 (0.0%)      0 (0.0%)
+    all          3,334  3,334  3,334            0 (0.0%)      0 (0.0%)
+
+    """
+  black = "\u{0}\u{0}\u{0}\u{7f}"
+  job = page(3, 2, "\n# AWWWWWWWW{black}XXXXXXXX")
+    + page(2, 2, "\n# AWWWWXXXX{black}")
+    + page(2, 1, "WWWWWWWW")
+  with_job("", () => {
+    expect run_command("compare thin --ramp 0,0,0,0:0,0,0,255 --pages -", input: job)
+      == CommandResult { stdout: expected }
+  })
+}
+
+test "compare finds the band that a steep table draws on a page" with scenarios {
+  expected = """
+    Warning: the trade table is steep from gray 99 to 100, so gradients may have bands that this report doesn't show.
+
+    == thin, limit 300 ==
+    Largest jump in one ink  old  at             new  at
+    white to pure black        1  -                1  -
+    white to mixed black       8  107,107,107,0    2  101,101,101,0
+    white to all four          6  80,80,80,80     51  100,100,100,100
+    pure black to all four    22  22,22,22,255     1  -
+    red to all four            9  1,255,255,1    101  100,255,255,100
+    green to all four          9  255,1,255,1    101  255,100,255,100
+    blue to all four           9  255,255,1,1    101  255,255,100,100
+    page 1                     1  -               30  1:2,0
+
+    Colors sampled: 4
+    Over the limit: 4
+    Printed differently: 4
+    Largest difference in one ink: 36, at 120,120,101,20 (old 93,93,78,15, new 89,89,70,51)
+
+    Ink      unlimited    old    new  saved vs unlimited   saved vs old
+    colored      1,358  1,053  1,057         301 (22.2%)     -4 (-0.4%)
+    black           80     60    141        -61 (-76.2%)  -81 (-135.0%)
+    all          1,438  1,113  1,198         240 (16.7%)    -85 (-7.6%)
+
+    """
+  with_job(page(4, 1, "xxb\u{14}xxc\u{14}xxd\u{14}xxe\u{14}"), () => {
+    write_file("thin", steep.replace("glossy 300%", "thin 300"))
+    expect run_command(compare_job) == CommandResult { stdout: expected }
+  })
+}
+
+test "a list still rounds an exact half of a percentage away from zero" with scenarios {
+  with_tool(() => {
+    write_file("thin", steep.replace("glossy 300%", "thin 300"))
+    write_file("list", "120,120,98,20\n120,120,99,20\n120,120,100,20\n120,120,101,20\n")
+    expect run_command("compare thin --colors list").stdout.contains(" -61 (-76.3%) ")
+  })
+}
+
+// The size and the place that `compare` should print, for a limiter that prints as `print` does.
+fn page_jump(number: Int, picture: Picture, print: fn(Color) -> Color) -> Text {
+  Picture { width, colors } = picture
+  sizes = List.filled_by(colors.size, at => {
+    var size = 0
+    for other in 0..at {
+      is_neighbor = other == at - width or (other == at - 1 and at % width > 0)
+      if is_neighbor and inks.distance(colors[at], colors[other]) <= 1 {
+        size = max(size, inks.distance(print(colors[at]), print(colors[other])))
+      }
+    }
+
+    size
+  })
+
+  largest = sizes.max() else panic("the page has no pixels")
+  first = sizes.find(largest) else panic("the largest is one of them")
+  if largest > 1 { "{largest} {picture.place(number, first)}" } else { "{largest} -" }
+}
+
+// Returns the lines with single spaces. Percentages are left out, since pages round an exact half
+// in their own way, which report.tests covers.
+fn plain_lines(printed: Str) -> List<Text> {
+  printed.lines().map(line => line.words().filter(word => not word.ends_with("%)")).join(" "))
+}
+
+test "compare agrees with a model on any pages" (sketches: [Sketch; 3], limit: Limit)
+    with scenarios {
+  pictures = sketches.map(sketch => sketch.picture())
+  trades = table_of([(0, 0), (255, 200)])
+  command = "compare any --paper a --ramp 0,0,0,0:0,0,0,1"
+  with_job(pam_of(pictures), () => {
+    write_file("any", "paper other 7\npaper a {limit}\ntrade 0 0\ntrade 255 200\n")
+    write_file("list", pictures.flat_map(each => each.colors).map(color => "{color}\n").join(""))
+
+    // It's the report on a list of the pixels, with the pages' rows after the ramp's.
+    var expected = plain_lines(run_command("{command} --colors list").stdout)
+    for index, picture in pictures {
+      by_old = page_jump(index + 1, picture, color => old_model(color, limit))
+      by_new = page_jump(index + 1, picture, color => limiter.limit_color(color, limit, trades))
+      expected.insert(3 + index, "page {index + 1} {by_old} {by_new}")
+    }
+
+    reported = plain_lines(run_command("{command} --pages job.pam").stdout)
+    expect reported == expected
+
+    changes = plain_lines(run_command("changes any --paper a --pages job.pam").stdout)
+    pixels = changes[1..].sum(line => line.words().list()[4].to_int() else panic("it's no count"))
+    expect reported.has("Printed differently: {pixels}")
   })
 }

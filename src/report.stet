@@ -1,10 +1,12 @@
 // Words the results of a comparison.
+import printf
 import unicode
-import ./inks { Color, Limit, distance }
+import ./inks { Amount, Color, Limit, distance }
 import ./limiter
 import ./page_changes { UsedChange }
+import ./page_jumps { PageJumps }
 import ./profile { Paper }
-import ./ramps { Jump, Jumps }
+import ./ramps { Jumps }
 import ./samples { Outcome, Tally }
 import ./trade_table { TradeTable }
 
@@ -29,20 +31,26 @@ pub proof fn no_warning_means_no_band(a: Color, b: Color, limit: Limit, trades: 
   limiter.gentle_table_draws_no_band(a, b, limit, trades, 1)
 }
 
-pub fn comparison(paper: Paper, ramps: [(Text, Jumps)], tally: Tally) -> Text {
+pub fn comparison(paper: Paper, ramps: [(Text, Jumps)], pages: [PageJumps], tally: Tally) -> Text {
   heading = "== {paper.name}, limit {paper.limit} =="
-  [heading, jump_table(ramps), sample_summary(tally), ink_table(tally)].join("\n")
+  ties: Ties = if pages.is_empty() { :away_from_zero } else { :to_even }
+  [heading, jump_table(ramps, pages), sample_summary(tally), ink_table(tally, ties)].join("\n")
 }
 
-// Every ramp moves by 1 at each step, so only a larger jump has a place that's worth naming.
-fn place(jump: Jump) -> Text {
-  if jump.size > 1 { "{jump.at}" } else { "-" }
+// A jump is between colors that were up to 1 apart, so only a larger one has a place worth naming.
+fn jump_cells<At: Shown>(size: Amount, at: At) -> List<Text> {
+  ["{size}", if size > 1 { "{at}" } else { "-" }]
 }
 
-fn jump_table(ramps: [(Text, Jumps)]) -> Text {
+fn jump_table(ramps: [(Text, Jumps)], pages: [PageJumps]) -> Text {
   var rows: List<List<Text>> = [["Largest jump in one ink", "old", "at", "new", "at"]]
   for (name, Jumps { by_old, by_new }) in ramps {
-    rows.push([name, "{by_old.size}", place(by_old), "{by_new.size}", place(by_new)])
+    rows.push([name] + jump_cells(by_old.size, by_old.at) + jump_cells(by_new.size, by_new.at))
+  }
+
+  for index, PageJumps { by_old, by_new } in pages {
+    name = "page {index + 1}"
+    rows.push([name] + jump_cells(by_old.size, by_old.at) + jump_cells(by_new.size, by_new.at))
   }
 
   unicode.format_table(rows, [:left, :right, :left, :right, :left])
@@ -60,33 +68,41 @@ fn sample_summary(tally: Tally) -> Text {
   summary
 }
 
+// Where a percentage such as 76.25 goes. It differs for pages, and NOTES.md asks whether it should.
+type Ties = away_from_zero | to_even
+
 // A saving is negative where more ink is used.
-fn saving(before: Int, after: Int) -> Text {
+fn saving(before: Int, after: Int, ties: Ties) -> Text {
   saved = before - after
   if before == 0 { return saved.with_commas() }
 
   percent = 100.0 * F64(saved) / F64(before)
-  "{saved.with_commas()} ({percent.to_fixed(1)}%)"
+  rounded = match ties {
+    :away_from_zero => percent.to_fixed(1)
+    :to_even => printf.format_double(percent, 'f', 1)
+  }
+
+  "{saved.with_commas()} ({rounded}%)"
 }
 
-fn ink_row(name: Str, unlimited: Int, by_old: Int, by_new: Int) -> List<Text> {
+fn ink_row(name: Str, unlimited: Int, by_old: Int, by_new: Int, ties: Ties) -> List<Text> {
   [
     name,
     unlimited.with_commas(),
     by_old.with_commas(),
     by_new.with_commas(),
-    saving(unlimited, by_new),
-    saving(by_old, by_new),
+    saving(unlimited, by_new, ties),
+    saving(by_old, by_new, ties),
   ]
 }
 
-fn ink_table(tally: Tally) -> Text {
+fn ink_table(tally: Tally, ties: Ties) -> Text {
   Tally { unlimited, by_old, by_new, .. } = tally
   rows: List<List<Text>> = [
     ["Ink", "unlimited", "old", "new", "saved vs unlimited", "saved vs old"],
-    ink_row("colored", unlimited.colored, by_old.colored, by_new.colored),
-    ink_row("black", unlimited.black, by_old.black, by_new.black),
-    ink_row("all", unlimited.total(), by_old.total(), by_new.total()),
+    ink_row("colored", unlimited.colored, by_old.colored, by_new.colored, ties),
+    ink_row("black", unlimited.black, by_old.black, by_new.black, ties),
+    ink_row("all", unlimited.total(), by_old.total(), by_new.total(), ties),
   ]
 
   unicode.format_table(rows, [:left, :right, :right, :right, :right, :right])

@@ -1,4 +1,5 @@
 import ./inks { cmyk }
+import ./ramps { Jump }
 import ./samples { InkUse }
 
 // Returns the words on each line below a table's heading.
@@ -10,11 +11,14 @@ test "a band is shown with its size and place, whichever limiter drew it" {
   small = Jump { size: 1, at: cmyk(1, 2, 3, 4) }
   least_band = Jump { size: 2, at: cmyk(5, 6, 7, 8) }
   large = Jump { size: 255, at: cmyk(9, 10, 11, 12) }
-  printed = jump_table([
-    ("a", Jumps { by_old: small, by_new: large }),
-    ("b", Jumps { by_old: least_band, by_new: small }),
-    ("c", Jumps { by_old: large, by_new: least_band }),
-  ])
+  printed = jump_table(
+    [
+      ("a", Jumps { by_old: small, by_new: large }),
+      ("b", Jumps { by_old: least_band, by_new: small }),
+      ("c", Jumps { by_old: large, by_new: least_band }),
+    ],
+    [],
+  )
   expect cells(printed) == [
     ["a", "1", "-", "255", "9,10,11,12"],
     ["b", "2", "5,6,7,8", "1", "-"],
@@ -23,7 +27,7 @@ test "a band is shown with its size and place, whichever limiter drew it" {
 }
 
 test "any jumps can be read back from the report" (found: List<Jumps>) {
-  rows = cells(jump_table(found.map(jumps => ("ramp", jumps))))
+  rows = cells(jump_table(found.map(jumps => ("ramp", jumps)), []))
   expect rows.size == found.size
   for at, Jumps { by_old, by_new } in found {
     for (column, jump) in [(1, by_old), (3, by_new)] {
@@ -51,9 +55,16 @@ test "black that's added where there was none is a negative saving, with no perc
     by_new: InkUse { colored: 400, black: 200 },
   }
 
-  expect cells(ink_table(tally)) == [
+  expect cells(ink_table(tally, each(Ties.all))) == [
     ["colored", "800", "500", "400", "400", "(50.0%)", "100", "(20.0%)"],
     ["black", "0", "0", "200", "-200", "-200"],
     ["all", "800", "500", "600", "200", "(25.0%)", "-100", "(-20.0%)"],
   ]
 }
+
+test "the two roundings differ only on an exact half" (before: u16, after: u16) {
+  is_half = before > 0 and 2000 * (Int(before) - after).abs() % (2 * Int(before)) == before
+  expect is_half or saving(before, after, :to_even) == saving(before, after, :away_from_zero)
+}
+
+expect saving(80, 141, :to_even) == "-61 (-76.2%)" and saving(80, 65, :to_even) == "15 (18.8%)"

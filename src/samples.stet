@@ -163,6 +163,13 @@ fn Tally.add(edit self, outcome: Outcome, limit: Limit) {
   @compared = proof_only(@compared + [outcome])
 }
 
+pub fn Tally.add_outcomes(edit self, batch: [Outcome], limit: Limit) {
+  claim @compared == old @compared + batch
+  claim if (old self).adds_up(limit) { @adds_up(limit) }
+
+  for outcome in batch { @add(outcome, limit) }
+}
+
 pub fn Tally.add_all(edit self, colors: [Color], limit: Limit, trades: TradeTable) {
   claim any outcomes(sent, asked, used) returned batch {
     sent == colors and asked == limit and used == trades and @compared == old @compared + batch
@@ -171,5 +178,5 @@ pub fn Tally.add_all(edit self, colors: [Color], limit: Limit, trades: TradeTabl
   claim @colors() == (old self).colors() + colors
   claim if (old self).is_right(limit, trades) { @is_right(limit, trades) }
 
-  for outcome in outcomes(colors, limit, trades) { @add(outcome, limit) }
+  @add_outcomes(outcomes(colors, limit, trades), limit)
 }
