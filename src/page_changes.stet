@@ -16,11 +16,25 @@ fn unpack(packed: Packed) -> Color { cmyk(packed[0], packed[1], packed[2], packe
 data Entry { by_old: Packed, by_new: Packed, pixels: Int, first: Place }
 
 // The entries are in the order of their first places.
-pub type PageChanges { entries: Map<Packed, Entry> }
+pub type PageChanges { entries: Map<Packed, Entry>, compared: ProofOnly<List<Outcome>> }
+  claim every _, entry in @entries { entry.pixels > 0 }
+  claim every packed: Packed {
+    (@entries.get(packed)?.pixels else 0)
+      == @compared.count(each => each.by_old != each.by_new and each.color == unpack(packed))
+  }
 
-pub fn PageChanges.new() -> PageChanges { PageChanges { entries: Map() } }
+  // The counts add up to what a Tally of the same outcomes calls `changed`.
+  claim @entries.values().sum(entry => entry.pixels)
+    == @compared.count(each => each.by_old != each.by_new)
+
+pub spec fn PageChanges.colors(self) -> [Color] { @compared.map(outcome => outcome.color) }
+
+pub fn PageChanges.new() -> PageChanges { PageChanges { entries: Map(), compared: proof_only([]) } }
 
 fn PageChanges.add(edit self, outcome: Outcome, place: Place) {
+  claim @compared == old @compared + [outcome]
+
+  @compared = proof_only(@compared + [outcome])
   if outcome.difference() == 0 { return }
 
   unused = Entry {
@@ -34,8 +48,16 @@ fn PageChanges.add(edit self, outcome: Outcome, place: Place) {
 }
 
 pub fn PageChanges.add_page(edit self, number: Int, page: Page, limit: Limit, trades: TradeTable) {
+  claim @colors() == (old self).colors() + page.colors()
+
   for y in 0..page.height {
-    for x, outcome in samples.outcomes(page.row(y), limit, trades) {
+    invariant @colors() == (old self).colors() + page.colors()[..page.width * y]
+
+    row = samples.outcomes(page.row(y), limit, trades)
+    spec before = @compared
+    for x, outcome in row {
+      invariant @compared == before + row[..x]
+
       @add(outcome, Place { page: number, x: u16(x), y: u16(y) })
     }
   }

@@ -30,9 +30,15 @@ pub fn tally_page(
   limit: Limit,
   trades: TradeTable,
 ) -> PageJumps {
+  claim tally.colors() == (old tally).colors() + page.colors()
+  claim if (old tally).is_right(limit, trades) { tally.is_right(limit, trades) }
+
   no_jump = PageJump { size: 0, at: Place { page: number, x: 0, y: 0 } }
   var jumps = PageJumps { by_old: no_jump, by_new: no_jump }, above = List<Outcome>()
   for y in 0..page.height {
+    invariant tally.colors() == (old tally).colors() + page.colors()[..page.width * y]
+    invariant if (old tally).is_right(limit, trades) { tally.is_right(limit, trades) }
+
     row = samples.outcomes(page.row(y), limit, trades)
     tally.add_outcomes(row, limit)
     for x, pixel in row {

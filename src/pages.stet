@@ -20,8 +20,14 @@ spec fn color_in(bytes: [u8], pixel: Int) -> Color {
   cmyk(bytes[4 * pixel], bytes[4 * pixel + 1], bytes[4 * pixel + 2], bytes[4 * pixel + 3])
 }
 
+// Every pixel's color, in the file's order.
+pub spec fn Page.colors(self) -> [Color] {
+  range_list(0, @width * @height).map(pixel => color_in(@bytes, pixel))
+}
+
 pub fn Page.row(self, y: Int) -> List<Color> {
   require 0 <= y < @height
+  claim result == @colors()[@width * y..@width * (y + 1)]
 
   bytes = @bytes[4 * @width * y..4 * @width * (y + 1)]
   List.filled_by(
@@ -42,6 +48,12 @@ pub fn Page.limit(edit self, limit: Limit, trades: TradeTable) {
 
 fn limit_pixels(edit bytes: [u8], limit: Limit, trades: TradeTable) {
   for pixel in 0..bytes.size / 4 {
+    invariant every done in 0..pixel {
+      color_in(bytes, done) == limiter.limit_color(color_in(old bytes, done), limit, trades)
+    }
+
+    invariant every later in 4 * pixel..bytes.size { bytes[later] == (old bytes)[later] }
+
     at = 4 * pixel
     color = cmyk(bytes[at], bytes[at + 1], bytes[at + 2], bytes[at + 3])
     limited = limiter.limit_color(color, limit, trades)
