@@ -1,5 +1,8 @@
 // The jumps that a limiter leaves in a page.
-import ./inks { Amount, Limit, distance }
+part page_jumps_proof
+
+import ./inks { Amount, Color, Limit, distance }
+import ./limiter
 import ./pages { Page, Place }
 import ./samples { Outcome, Tally }
 import ./trade_table { TradeTable }
@@ -21,6 +24,21 @@ fn PageJumps.add(edit self, pixel: Outcome, neighbor: Outcome, place: Place) {
   @by_new.keep_larger(distance(pixel.by_new, neighbor.by_new), place)
 }
 
+fn PageJumps.add_row(edit self, number: Int, y: Int, row: [Outcome], above: [Outcome]) {
+  require above.size == if y > 0 { row.size } else { 0 }
+  claim @by_old.follows(old @by_old, y, row.size, row, above, :old_limiter)
+  claim @by_new.follows(old @by_new, y, row.size, row, above, :new_limiter)
+
+  for x, pixel in row {
+    invariant @by_old.follows(old @by_old, y, x, row, above, :old_limiter)
+    invariant @by_new.follows(old @by_new, y, x, row, above, :new_limiter)
+
+    place = Place { page: number, x: u16(x), y: u16(y) }
+    if x > 0 { @add(pixel, row[x - 1], place) }
+    if y > 0 { @add(pixel, above[x], place) }
+  }
+}
+
 // Returns the page's largest jumps. The tally gets its pixels on the way, so that each goes through
 // the limiters only once.
 pub fn tally_page(
@@ -32,21 +50,34 @@ pub fn tally_page(
 ) -> PageJumps {
   claim tally.colors() == (old tally).colors() + page.colors()
   claim if (old tally).is_right(limit, trades) { tally.is_right(limit, trades) }
+  claim compared_rows().size == page.height
+  claim every y, row in compared_rows() { row.map(pixel => pixel.color) == page.row(y) }
+  claim are_limited(compared_rows(), limit, trades)
+  claim result.by_old.is_largest(compared_rows(), :old_limiter)
+  claim result.by_new.is_largest(compared_rows(), :new_limiter)
+  claim result.by_old.at.page == number and result.by_new.at.page == number
+
+  // No page has a band, unless the table has one of its own.
+  claim if trades.has_slope(1) { result.by_new.size <= 5 } by {
+    if trades.has_slope(1) {
+      jump_stays_small(result.by_new, compared_rows(), limit, trades)
+    }
+  }
 
   no_jump = PageJump { size: 0, at: Place { page: number, x: 0, y: 0 } }
   var jumps = PageJumps { by_old: no_jump, by_new: no_jump }, above = List<Outcome>()
   for y in 0..page.height {
     invariant tally.colors() == (old tally).colors() + page.colors()[..page.width * y]
     invariant if (old tally).is_right(limit, trades) { tally.is_right(limit, trades) }
+    invariant compared_rows().size == y and above == if y > 0 { compared_rows()[y - 1] } else { [] }
+    invariant every done, row in compared_rows() { row.map(pixel => pixel.color) == page.row(done) }
+    invariant are_limited(compared_rows(), limit, trades)
+    invariant jumps.by_old.is_largest(compared_rows(), :old_limiter)
+    invariant jumps.by_new.is_largest(compared_rows(), :new_limiter)
 
     row = samples.outcomes(page.row(y), limit, trades)
     tally.add_outcomes(row, limit)
-    for x, pixel in row {
-      place = Place { page: number, x: u16(x), y: u16(y) }
-      if x > 0 { jumps.add(pixel, row[x - 1], place) }
-      if y > 0 { jumps.add(pixel, above[x], place) }
-    }
-
+    jumps.add_row(number, y, row, above)
     above = row
   }
 
