@@ -100,6 +100,18 @@ spec fn has_sampled(file: cli.File?, step: Step?) -> Bool {
     and if file is none { batches.handed_over() == samples.grid(step else 15) } else { true }
 }
 
+// The colors of all the pixels that have been read, in order.
+spec fn pixels_read() -> [Color] {
+  pam.read_page.calls.flat_map(call => if call.result is some(some(page)) {
+    page.colors()
+  } else {
+    []
+  })
+}
+
+// Whether at least one page was read, and then the end of the file.
+spec fn has_read_pages() -> Bool { pixels_read().size > 0 and last pam.read_page returned none }
+
 fn chosen_papers(printer: Profile, name: Text?) -> List<Paper> {
   if name is some(only) { [find_paper(printer.papers, only)] } else { printer.papers }
 }
@@ -147,43 +159,37 @@ fn each_batch<E>(file: cli.File?, step: Step?, visit: fn([Color]) fails E | io.E
   }
 }
 
-fn name_of(file: cli.FileOrDash) -> LogLine {
-  if file.file() is some(named) { "{named}" } else { "standard input" }
+// A file of pages that's being read.
+type Job { input: io.Reader, name: LogLine, pages_read: Size = 0 }
+
+fn Job.open(file: cli.FileOrDash) -> Job {
+  name: LogLine = if file.file() is some(named) { "{named}" } else { "standard input" }
+  Job { input: io.reader_or_stdin(file.path()), name }
 }
 
-// Visits each page, with its number, once the whole of it has been read.
-fn each_page<E>(file: cli.FileOrDash, visit: fn(Int, take Page) fails E) {
-  var input = io.reader_or_stdin(file.path()), number = 1
-  loop {
-    next = pam.read_page(edit input) catch pam.Problem(problem) {
-      fail Failure.bad_file("{name_of(file)}: page {number}: {problem.message}")
-    }
-
-    some(page) = take next else break
-    visit(number, page)
-    number += 1
+fn Job.next_page(edit self) -> Page? {
+  page = pam.read_page(edit @input) catch pam.Problem(problem) {
+    fail Failure.bad_file("{@name}: page {@pages_read + 1}: {problem.message}")
   }
+
+  if page is not none { @pages_read += 1 }
+  page
 }
 
-// Like `each_page`, but a comparison needs at least one.
-fn each_sampled_page<E>(file: cli.FileOrDash, visit: fn(Int, Page) fails E) {
-  var has_pages = false
-  each_page(file, (number, page) => {
-    has_pages = true
-    visit(number, page)
-  })
-
-  if not has_pages {
-    fail Failure.no_colors("{name_of(file)}: there are no colors in it")
-  }
+fn Job.fail_if_empty(self) {
+  if @pages_read == 0 { fail Failure.no_colors("{@name}: there are no colors in it") }
 }
 
 fn limit_pages(file: cli.FileOrDash, limit: Limit, trades: TradeTable) {
-  io.with_stdout(add => each_page(file, (_, take page) => {
-    page.limit(limit, trades)
-    add(pam.header(page))
-    add(page.bytes)
-  }))
+  var job = Job.open(file)
+  io.with_stdout(
+    add => loop {
+      var page = job.next_page() else break
+      page.limit(limit, trades)
+      add(pam.header(page))
+      add(page.bytes)
+    }
+  )
 }
 
 fn limit_colors(printer: Profile, options: LimitOptions) {
@@ -234,18 +240,39 @@ fn tally_pages(
   papers: [Paper],
   trades: TradeTable,
 ) -> (List<Tally>, List<List<PageJumps>>) {
-  var tallies = papers.map(_ => Tally {}), jumps = papers.map(_ => List<PageJumps>())
-  each_sampled_page(file, (number, page) => {
-    for at, paper in papers {
-      jumps[at].push(page_jumps.tally_page(edit tallies[at], number, page, paper.limit, trades))
-    }
-  })
+  claim if succeeds {
+    has_read_pages() and are_tallies_of(result.0, papers, trades)
+  }
 
+  claim if succeeds {
+    every tally in result.0 { tally.colors() == pixels_read() }
+  }
+
+  var job = Job.open(file)
+  var tallies = papers.map(_ => Tally {}), jumps = papers.map(_ => List<PageJumps>())
+  while job.next_page() is some(page) {
+    invariant (job.pages_read > 0) == (pixels_read().size > 0)
+    invariant are_tallies_of(tallies, papers, trades)
+    invariant every tally in tallies { tally.colors() == pixels_read() }
+
+    for at, paper in papers {
+      invariant are_tallies_of(tallies, papers, trades)
+      invariant every each, tally in tallies {
+        pixels_read() == if each < at { tally.colors() } else { tally.colors() + page.colors() }
+      }
+
+      found = page_jumps.tally_page(edit tallies[at], job.pages_read, page, paper.limit, trades)
+      jumps[at].push(found)
+    }
+  }
+
+  job.fail_if_empty()
   (tallies, jumps)
 }
 
 fn compare(printer: Profile, options: CompareOptions) {
   claim if succeeds and options.pages is none { has_sampled(options.colors, options.step) }
+  claim if succeeds and options.pages is not none { has_read_pages() }
 
   papers = chosen_papers(printer, options.paper)
   own_ramps = options.ramps.map(ramp => NamedRamp { name: "{ramp}", ramp })
@@ -267,8 +294,18 @@ fn compare(printer: Profile, options: CompareOptions) {
 }
 
 fn list_page_changes(file: cli.FileOrDash, limit: Limit, trades: TradeTable) {
-  var changes = PageChanges.new()
-  each_sampled_page(file, (number, page) => changes.add_page(number, page, limit, trades))
+  claim if succeeds { has_read_pages() }
+  claim before PageChanges.each_by_use(listed, _) { listed.colors() == pixels_read() }
+
+  var job = Job.open(file), changes = PageChanges.new()
+  while job.next_page() is some(page) {
+    invariant (job.pages_read > 0) == (pixels_read().size > 0)
+    invariant changes.colors() == pixels_read()
+
+    changes.add_page(job.pages_read, page, limit, trades)
+  }
+
+  job.fail_if_empty()
   io.with_stdout(add => {
     add(report.used_change_heading)
     changes.each_by_use(change => add(report.used_change_line(change)))
@@ -277,6 +314,7 @@ fn list_page_changes(file: cli.FileOrDash, limit: Limit, trades: TradeTable) {
 
 fn list_changes(printer: Profile, options: ChangesOptions) {
   claim if succeeds and options.pages is none { has_sampled(options.colors, options.step) }
+  claim if succeeds and options.pages is not none { has_read_pages() }
   claim before samples.outcomes(_, limit, trades) {
     is_for_paper(limit, trades, printer, options.paper)
   }
