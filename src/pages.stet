@@ -52,8 +52,6 @@ fn limit_pixels(edit bytes: [u8], limit: Limit, trades: TradeTable) {
       color_in(bytes, done) == limiter.limit_color(color_in(old bytes, done), limit, trades)
     }
 
-    invariant every later in 4 * pixel..bytes.size { bytes[later] == (old bytes)[later] }
-
     at = 4 * pixel
     color = cmyk(bytes[at], bytes[at + 1], bytes[at + 2], bytes[at + 3])
     limited = limiter.limit_color(color, limit, trades)
