@@ -39,9 +39,35 @@ Both sample every 15th amount of each ink, or every Nth with `--step N`, or your
 
 If the `--colors` file is empty, or has only comments and blank lines, both print nothing on standard output, say that it has no colors, and exit with 1. `limit` succeeds, since an empty job is no mistake.
 
-In every command, giving `--paper`, `--colors` or `--step` more than once is a wrong command line, even with the same value. `--ramp` can be repeated.
+## Whole pages
+    out/inklimit limit examples/inkjet.profile --paper matte --pages job.pam > limited.pam
+    out/inklimit changes examples/inkjet.profile --paper matte --pages job.pam
+    out/inklimit compare examples/inkjet.profile --pages - < job.pam
 
-The exit code is 1 for a mistake in a profile or a list of colors, and 2 for a wrong command line or a failed read or write. A crash gives 101, and an output pipe that closes early 141.
+`--pages FILE`, where `-` is standard input, takes the place of `--colors` and `--step`. The file holds CMYK images in PAM format, back to back, one for each page. A page begins with these lines, which end with LF:
+
+    P7
+    WIDTH 4961
+    HEIGHT 7016
+    DEPTH 4
+    MAXVAL 255
+    TUPLTYPE CMYK
+    ENDHDR
+
+The five in the middle may come in any order. After `P7`, extra spaces, blank lines and lines that begin with `#` are allowed. Width and height run from 1 to 20000. The pixels come next, row by row from the top left, as four bytes each: C, M, Y, K. A pixel's place is written `PAGE:X,Y`, where pages count from 1, and X and Y from 0.
+
+- `limit` writes the pages with every pixel limited, and with headers in just the form above.
+- `changes` lists each color that would print differently once, with two more columns: how many `pixels` have it, and its `first` place. The most used color comes first, and ties go by first place.
+- `compare` counts each pixel as a sample, and adds a row of jumps for each page. A page's jump is the largest difference in one ink, after limiting, between a pixel and its neighbor to the left or above. Only neighbors that were at most 1 apart in every ink count, so the edge of a letter is no band. `at` is the first pixel with that difference.
+
+A page with any other header, or that's cut short, is bad, and so is anything after a page that isn't another page. The run names the file and the page, and exits with 1. `changes` and `compare` then print nothing, and `limit` has written only the pages before it. An empty file is like a list with no colors.
+
+One page is in memory at a time, which is 140 MB for A4 at 600 dpi. With a photograph all over it, such a page takes about 1 second in `limit`, 4 in `changes`, and 2 for each paper in `compare`. `changes` also needs about 70 bytes for each color that it lists, so a page of random noise, with 17 million of them, took 13 seconds and 1.3 GB.
+
+## Wrong command lines and exit codes
+In every command, giving `--paper`, `--colors`, `--step` or `--pages` more than once is a wrong command line, even with the same value. So is giving more than one of the last three. `--ramp` can be repeated.
+
+The exit code is 1 for a mistake in a profile, a list of colors or a page, and 2 for a wrong command line or a failed read or write. A crash gives 101, and an output pipe that closes early 141.
 
 ## What's proved
 For every color, limit and table, the new limiter gives an answer without crashing, and:
@@ -62,14 +88,21 @@ For every profile that's accepted:
 In the comparison, whatever the C code answers:
 - A ramp runs in a straight line from end to end, in steps of 1. For each limiter, the jump that's picked is the first of the largest.
 - The grid has every combination of the amounts that `--step` asks for, once, and no other color. A run that succeeds has put all of them in its batches, with none lost or repeated.
-- A run of `changes` or `compare` that succeeds has put at least one color in its batches, whether from the grid or a file.
+- A run of `changes` or `compare` that succeeds has put at least one color in its batches, whether from the grid or a list, or else has read at least one page.
 - Each color in a batch has one outcome, which holds the C code's answer for that color and its own new result.
 - The changes that are picked from a batch are exactly those where old and new differ.
 - Each paper's tally takes in the whole of each batch that it's given. Its counts and its totals of colored and black ink are exact, and its largest difference is the first of the largest.
 
+For pages, whatever the C code answers:
+- Limiting a page keeps its size, and gives each pixel the new limiter's result for its color. That `limit` then writes that page, whole and in order, is only tested.
+- A run of `changes` or `compare` that succeeds has gone on until the reader found no more pages. Every pixel that was read has been taken in once: by each paper's tally, or by the counts of `changes`.
+- In those counts, each color has exactly the number of its pixels where old and new differ, and no other color has an entry. So they add up to the number of such pixels, which is what a tally counts too. That the two commands print the same total is only tested.
+- For each limiter, the jump that's picked for a page is the largest between neighbors that were at most 1 apart, and is placed at the first pixel that has it. If the table moves by at most 1 from each gray to the next, as it does when there's no warning, the new limiter's is at most 5.
+
 ## What's only tested
-- **Reading.** That's the command line, including the refusal of a repeated option, lists of colors, splitting a profile into lines, and that a valid profile is accepted.
+- **Reading.** That's the command line, including the refusal of a repeated option, lists of colors, PAM files and what makes a page bad, splitting a profile into lines, and that a valid profile is accepted.
 - **The joins between the proved parts.** These are the calls that pass the profile to a command, a file's colors to a batch, a batch to the tally or to the list of changes, and each paper and ramp to its report. Which papers and ramps `compare` picks is only tested too. All that `changes` prints is tested against a model.
+- **The rest of the work on pages.** That's the pages' numbers, which row gets which page's jumps, and the order, first places and old and new results in the list of changes. All three commands are tested against models on generated pages, and the built program on A4 pages and on the largest page.
 - **All printing,** including the report's sums for all inks and its savings. That `compare` prints its warnings, and which pairs they name, is tested on generated tables.
 - **The standard ramps and the example.** The tests check examples/inkjet.report, and the `limit` example and the figures for matte paper above.
 - **The limiter's exact amounts,** against a slow model.
