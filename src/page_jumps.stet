@@ -57,13 +57,6 @@ pub fn tally_page(
   claim result.by_new.is_largest(compared_rows(), :new_limiter)
   claim result.by_old.at.page == number and result.by_new.at.page == number
 
-  // No page has a band, unless the table has one of its own.
-  claim if trades.has_slope(1) { result.by_new.size <= 5 } by {
-    if trades.has_slope(1) {
-      jump_stays_small(result.by_new, compared_rows(), limit, trades)
-    }
-  }
-
   no_jump = PageJump { size: 0, at: Place { page: number, x: 0, y: 0 } }
   var jumps = PageJumps { by_old: no_jump, by_new: no_jump }, above = List<Outcome>()
   for y in 0..page.height {

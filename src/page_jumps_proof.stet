@@ -72,7 +72,14 @@ spec fn are_limited(rows: [List<Outcome>], limit: Limit, trades: TradeTable) -> 
   }
 }
 
-proof fn jump_stays_small(jump: PageJump, rows: [List<Outcome>], limit: Limit, trades: TradeTable) {
+// No page has a band, unless the table has one of its own. `tally_page` claims the first two
+// conditions of its result.
+pub proof fn jump_stays_small(
+  jump: PageJump,
+  rows: [List<Outcome>],
+  limit: Limit,
+  trades: TradeTable,
+) {
   require jump.is_largest(rows, :new_limiter), are_limited(rows, limit, trades), trades.has_slope(1)
   claim jump.size <= 5
 
