@@ -1,7 +1,7 @@
 # Notes
 
 ## Open questions
-- Should every report round a percentage's exact half in the same way? The ticket for pages has a case that prints a saving of -76.25% as `-76.2%`. The same colors in a list have always given `-76.3%`, and that ticket says that answers without `--pages` stay as they were. So for now, a report on pages rounds a half to even, as C's printf does, and any other rounds it away from zero. If one way will do, `Ties` in src/report.stet can go.
+- Should a ceiling cut black that a color already has? The ticket for ceilings says that a color over the limit comes out with no more black than the ceiling. For a color that comes in with more, that breaks rules 5, 6 and 9, which the ticket doesn't name. With `240% black 90%`, `119,119,119,255` is within the limit and keeps its 255, so cutting its neighbor `120,119,119,255` to 229 would draw a band of 26, with no warning. So the rules are kept: such a color keeps its black and gains none, and may still smear. To hold that black back too, rule 5 has to give way, and either rule 2, or rules 6 and 9, or else black has to ease down to the ceiling past the limit.
 
 ## Rules that must always hold
 1. The four inks never add up to more than the paper's limit.
@@ -15,6 +15,8 @@
 9. If `compare` gives no warning, no gradient whose inks move in steps of 1 jumps by more than 5 under the new limiter, on any of the profile's papers.
 10. `limit --pages` writes only whole pages, in order and at their own sizes, and each pixel is exactly what its color gets in a list.
 11. Every pixel of every page is counted once, so the `pixels` column of `changes` adds up to "Printed differently" in `compare`.
+12. Black is never raised above the paper's ceiling. A color that comes in at or below the ceiling comes out at or below it.
+13. All three commands give a color the same new result, whether it's in a list or on a page.
 
 ## Other rules
 - A grid always includes 255, even if the step doesn't land on it. Its colors come in rising order, with black changing fastest and cyan slowest.
@@ -29,6 +31,8 @@
 - A profile has to be UTF-8, even in its comments. Anything else is a mistake in the profile.
 - A paper's name is one word, is matched exactly, and can't be used twice in a profile.
 - A limit above 1020 (400%) is refused, since four inks can't reach it.
+- The word `black` before a ceiling has to be in lower case. A ceiling may be above the paper's limit, where it has no effect.
+- A saving is rounded to a tenth of a percent, and an exact half goes away from zero. A rise in ink that rounds to nothing keeps its sign, as `-0.0%`.
 - In a page's header, only spaces separate words. A tab or a CR makes the page bad, unless it's in a comment.
 - A header's comment has `#` as the very first byte of its line, and may hold any bytes up to the LF. A `#` after a space or a value makes the page bad.
 - A width or a height is plain digits, and may have leading zeros. `4`, `255` and the header's words have to be written just so, in capitals.
