@@ -856,7 +856,7 @@ test "compare finds the band that a steep table draws on a page" with scenarios 
 
     Ink      unlimited    old    new  saved vs unlimited   saved vs old
     colored      1,358  1,053  1,057         301 (22.2%)     -4 (-0.4%)
-    black           80     60    141        -61 (-76.2%)  -81 (-135.0%)
+    black           80     60    141        -61 (-76.3%)  -81 (-135.0%)
     all          1,438  1,113  1,198         240 (16.7%)    -85 (-7.6%)
 
     """
@@ -866,7 +866,7 @@ test "compare finds the band that a steep table draws on a page" with scenarios 
   })
 }
 
-test "a list still rounds an exact half of a percentage away from zero" with scenarios {
+test "a list also rounds an exact half of a percentage away from zero" with scenarios {
   with_tool(() => {
     write_file("thin", steep.replace("glossy 300%", "thin 300"))
     write_file("list", "120,120,98,20\n120,120,99,20\n120,120,100,20\n120,120,101,20\n")
@@ -894,10 +894,9 @@ fn page_jump(number: Int, picture: Picture, print: fn(Color) -> Color) -> Text {
   if largest > 1 { "{largest} {picture.place(number, first)}" } else { "{largest} -" }
 }
 
-// Returns the lines with single spaces. Percentages are left out, since pages round an exact half
-// in their own way, which report.tests covers.
+// Returns the lines with single spaces.
 fn plain_lines(printed: Str) -> List<Text> {
-  printed.lines().map(line => line.words().filter(word => not word.ends_with("%)")).join(" "))
+  printed.lines().map(line => line.words().list().join(" "))
 }
 
 test "compare agrees with a model on any pages" (sketches: [Sketch; 3], limit: Limit)

@@ -1,5 +1,4 @@
 // Words the results of a comparison.
-import printf
 import unicode
 import ./inks { Amount, Color, Limit, distance }
 import ./limiter
@@ -33,8 +32,7 @@ pub proof fn no_warning_means_no_band(a: Color, b: Color, limit: Limit, trades: 
 
 pub fn comparison(paper: Paper, ramps: [(Text, Jumps)], pages: [PageJumps], tally: Tally) -> Text {
   heading = "== {paper.name}, limit {paper.limit} =="
-  ties: Ties = if pages.is_empty() { :away_from_zero } else { :to_even }
-  [heading, jump_table(ramps, pages), sample_summary(tally), ink_table(tally, ties)].join("\n")
+  [heading, jump_table(ramps, pages), sample_summary(tally), ink_table(tally)].join("\n")
 }
 
 // A jump is between colors that were up to 1 apart, so only a larger one has a place worth naming.
@@ -68,41 +66,45 @@ fn sample_summary(tally: Tally) -> Text {
   summary
 }
 
-// Where a percentage such as 76.25 goes. It differs for pages, and NOTES.md asks whether it should.
-type Ties = away_from_zero | to_even
+// Returns `part` out of `whole` in tenths of a percent. A float can't hold a half such as 0.15%
+// exactly, and would round it down.
+fn tenths_of_percent(part: Int, whole: Int) -> Int {
+  require part >= 0, whole > 0
 
-// A saving is negative where more ink is used.
-fn saving(before: Int, after: Int, ties: Ties) -> Text {
+  // It's the nearest, and an exact half rounds up.
+  claim (2 * result - 1) * whole <= 2000 * part < (2 * result + 1) * whole
+
+  part.mul_div(1000, whole, :half_up) else panic("no job has that much ink")
+}
+
+// A saving is negative where more ink is used. An exact half rounds away from zero.
+fn saving(before: Int, after: Int) -> Text {
   saved = before - after
   if before == 0 { return saved.with_commas() }
 
-  percent = 100.0 * F64(saved) / F64(before)
-  rounded = match ties {
-    :away_from_zero => percent.to_fixed(1)
-    :to_even => printf.format_double(percent, 'f', 1)
-  }
-
-  "{saved.with_commas()} ({rounded}%)"
+  sign = if saved < 0 { "-" } else { "" }
+  tenths = tenths_of_percent(saved.abs(), before)
+  "{saved.with_commas()} ({sign}{tenths / 10}.{tenths % 10}%)"
 }
 
-fn ink_row(name: Str, unlimited: Int, by_old: Int, by_new: Int, ties: Ties) -> List<Text> {
+fn ink_row(name: Str, unlimited: Int, by_old: Int, by_new: Int) -> List<Text> {
   [
     name,
     unlimited.with_commas(),
     by_old.with_commas(),
     by_new.with_commas(),
-    saving(unlimited, by_new, ties),
-    saving(by_old, by_new, ties),
+    saving(unlimited, by_new),
+    saving(by_old, by_new),
   ]
 }
 
-fn ink_table(tally: Tally, ties: Ties) -> Text {
+fn ink_table(tally: Tally) -> Text {
   Tally { unlimited, by_old, by_new, .. } = tally
   rows: List<List<Text>> = [
     ["Ink", "unlimited", "old", "new", "saved vs unlimited", "saved vs old"],
-    ink_row("colored", unlimited.colored, by_old.colored, by_new.colored, ties),
-    ink_row("black", unlimited.black, by_old.black, by_new.black, ties),
-    ink_row("all", unlimited.total(), by_old.total(), by_new.total(), ties),
+    ink_row("colored", unlimited.colored, by_old.colored, by_new.colored),
+    ink_row("black", unlimited.black, by_old.black, by_new.black),
+    ink_row("all", unlimited.total(), by_old.total(), by_new.total()),
   ]
 
   unicode.format_table(rows, [:left, :right, :right, :right, :right, :right])

@@ -55,16 +55,27 @@ test "black that's added where there was none is a negative saving, with no perc
     by_new: InkUse { colored: 400, black: 200 },
   }
 
-  expect cells(ink_table(tally, each(Ties.all))) == [
+  expect cells(ink_table(tally)) == [
     ["colored", "800", "500", "400", "400", "(50.0%)", "100", "(20.0%)"],
     ["black", "0", "0", "200", "-200", "-200"],
     ["all", "800", "500", "600", "200", "(25.0%)", "-100", "(-20.0%)"],
   ]
 }
 
-test "the two roundings differ only on an exact half" (before: u16, after: u16) {
-  is_half = before > 0 and 2000 * (Int(before) - after).abs() % (2 * Int(before)) == before
-  expect is_half or saving(before, after, :to_even) == saving(before, after, :away_from_zero)
+test "an exact half rounds away from zero, even one that a float can't hold" {
+  expect saving(80, 141) == "-61 (-76.3%)" and saving(80, 65) == "15 (18.8%)"
+  expect saving(2000, 2003) == "-3 (-0.2%)" and saving(2000, 1971) == "29 (1.5%)"
+  expect saving(4_000_000_000_000, 3_994_000_000_000) == "6,000,000,000 (0.2%)"
+  expect saving(4_000_000_000_000, 3_994_000_000_001) == "5,999,999,999 (0.1%)"
 }
 
-expect saving(80, 141, :to_even) == "-61 (-76.2%)" and saving(80, 65, :to_even) == "15 (18.8%)"
+test "a saving is the nearest tenth of a percent" (before: u16, after: u16) {
+  if before == 0 { return }
+
+  // This moves an exact half off the tie, and is too little to move anything else across one.
+  saved = Int(before) - after
+  percent = 100.0 * F64(saved) / F64(before) + 1e-8 * F64(saved.sign())
+  expect saving(before, after) == "{saved.with_commas()} ({percent.to_fixed(1)}%)"
+}
+
+expect saving(100_000, 100_001) == "-1 (-0.0%)" and saving(100_000, 99_999) == "1 (0.0%)"
