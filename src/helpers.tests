@@ -1,5 +1,8 @@
 import ./inks { Amount, Color, Limit, cmyk }
+import ./profile { Paper }
 import ./trade_table { Draft, TradeTable }
+
+pub fn paper_of(limit: Limit) -> Paper { Paper { name: "a", limit } }
 
 // Each row is an amount of gray, and how much of it may be traded.
 pub fn table_of(rows: [(Amount, Amount)]) -> TradeTable {

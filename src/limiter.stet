@@ -2,6 +2,7 @@
 part smoothness
 
 import ./inks { Amount, Color, Limit, cmyk, solid }
+import ./profile { Paper }
 import ./trade_table { TradeTable }
 
 // Claims add up the inks for themselves, so that a slip in Color.total can't hide in them.
@@ -13,11 +14,11 @@ spec fn allowed_trade(color: Color, trades: TradeTable) -> Int {
   trades.most_traded(min(color.cyan, min(color.magenta, color.yellow)))
 }
 
-// Returns the color to print on a paper that absorbs `limit`.
-pub fn limit_color(color: Color, limit: Limit, trades: TradeTable) -> Color {
+// Returns the color to print on this paper.
+pub fn limit_color(color: Color, paper: Paper, trades: TradeTable) -> Color {
   claim never panics
-  claim ink_on_paper(result) <= limit
-  claim if ink_on_paper(color) <= limit { result == color }
+  claim ink_on_paper(result) <= paper.limit
+  claim if ink_on_paper(color) <= paper.limit { result == color }
 
   // No colored ink is ever added, so pure black stays pure.
   claim result.cyan <= color.cyan
@@ -25,10 +26,10 @@ pub fn limit_color(color: Color, limit: Limit, trades: TradeTable) -> Color {
     and result.yellow <= color.yellow
 
   // Black is only cut when it's over the limit by itself.
-  claim result.black >= min(color.black, limit)
+  claim result.black >= min(color.black, paper.limit)
 
   // No more ink is taken away than the paper needs, apart from rounding.
-  claim ink_on_paper(result) >= min(ink_on_paper(color), limit - 2)
+  claim ink_on_paper(result) >= min(ink_on_paper(color), paper.limit - 2)
 
   // A neutral gray gets no tint.
   claim if color.cyan == color.magenta == color.yellow {
@@ -37,25 +38,25 @@ pub fn limit_color(color: Color, limit: Limit, trades: TradeTable) -> Color {
 
   // Black gains no more than the table allows. The colored inks all lose the same amount, as in a
   // trade, until it has gained all that it can.
-  spec most_black = min(color.black + allowed_trade(color, trades), min(solid, limit))
+  spec most_black = min(color.black + allowed_trade(color, trades), min(solid, paper.limit))
   spec lost = color.cyan - result.cyan
   claim result.black <= most_black
   claim if result.black < most_black {
     result == cmyk(color.cyan - lost, color.magenta - lost, color.yellow - lost, color.black + lost)
   }
 
-  reduce(trade(color, limit, trades), limit)
+  reduce(trade(color, paper, trades), paper.limit)
 }
 
-pub proof fn limiting_again_changes_nothing(color: Color, limit: Limit, trades: TradeTable) {
-  claim limit_color(limit_color(color, limit, trades), limit, trades)
-    == limit_color(color, limit, trades)
+pub proof fn limiting_again_changes_nothing(color: Color, paper: Paper, trades: TradeTable) {
+  claim limit_color(limit_color(color, paper, trades), paper, trades)
+    == limit_color(color, paper, trades)
 }
 
 // Trades only as much as the paper needs. The table's whole amount would make a color that's just
 // over the limit jump away from its neighbor that's just within it.
-fn trade(color: Color, limit: Limit, trades: TradeTable) -> Color {
-  excess = color.total() - limit
+fn trade(color: Color, paper: Paper, trades: TradeTable) -> Color {
+  excess = color.total() - paper.limit
   if excess <= 0 { return color }
 
   // Each unit that's traded saves two of ink, or three once black is solid and can't take it.

@@ -1,46 +1,51 @@
-import ./helpers { table_of }
+import ./helpers { paper_of, table_of }
 
 fn no_trade() -> TradeTable { table_of([(0, 0), (255, 0)]) }
 fn full_trade() -> TradeTable { table_of([(0, 0), (255, 255)]) }
 
 test "a color at the limit passes, and one just over it loses one unit" {
-  expect limit_color(cmyk(255, 200, 0, 157), 612, no_trade()) == cmyk(255, 200, 0, 157)
-  expect limit_color(cmyk(255, 200, 0, 158), 612, no_trade()) == cmyk(254, 200, 0, 158)
+  expect limit_color(cmyk(255, 200, 0, 157), paper_of(612), no_trade()) == cmyk(255, 200, 0, 157)
+  expect limit_color(cmyk(255, 200, 0, 158), paper_of(612), no_trade()) == cmyk(254, 200, 0, 158)
 }
 
 test "the colored inks shrink in proportion, and black stays" {
-  expect limit_color(cmyk(200, 100, 50, 255), 430, no_trade()) == cmyk(100, 50, 25, 255)
+  expect limit_color(cmyk(200, 100, 50, 255), paper_of(430), no_trade()) == cmyk(100, 50, 25, 255)
 }
 
 test "inks that tie are rounded alike" {
-  expect limit_color(cmyk(255, 255, 255, 0), 602, no_trade()) == cmyk(200, 200, 200, 0)
-  expect limit_color(cmyk(255, 255, 0, 0), 301, no_trade()) == cmyk(150, 150, 0, 0)
+  expect limit_color(cmyk(255, 255, 255, 0), paper_of(602), no_trade()) == cmyk(200, 200, 200, 0)
+  expect limit_color(cmyk(255, 255, 0, 0), paper_of(301), no_trade()) == cmyk(150, 150, 0, 0)
 }
 
 test "black is cut only when it's over the limit by itself" {
-  expect limit_color(cmyk(0, 0, 0, 255), 255, no_trade()) == cmyk(0, 0, 0, 255)
-  expect limit_color(cmyk(0, 0, 0, 255), 200, no_trade()) == cmyk(0, 0, 0, 200)
-  expect limit_color(cmyk(90, 0, 10, 255), 200, no_trade()) == cmyk(0, 0, 0, 200)
-  expect limit_color(cmyk(255, 255, 255, 255), 0, no_trade()) == cmyk(0, 0, 0, 0)
+  expect limit_color(cmyk(0, 0, 0, 255), paper_of(255), no_trade()) == cmyk(0, 0, 0, 255)
+  expect limit_color(cmyk(0, 0, 0, 255), paper_of(200), no_trade()) == cmyk(0, 0, 0, 200)
+  expect limit_color(cmyk(90, 0, 10, 255), paper_of(200), no_trade()) == cmyk(0, 0, 0, 200)
+  expect limit_color(cmyk(255, 255, 255, 255), paper_of(0), no_trade()) == cmyk(0, 0, 0, 0)
 }
 
 test "only as much is traded as the paper needs" {
-  expect limit_color(cmyk(200, 200, 200, 12), 612, full_trade()) == cmyk(200, 200, 200, 12)
-  expect limit_color(cmyk(200, 200, 200, 13), 612, full_trade()) == cmyk(199, 199, 199, 14)
-  expect limit_color(cmyk(255, 230, 200, 27), 612, full_trade()) == cmyk(205, 180, 150, 77)
+  expect limit_color(cmyk(200, 200, 200, 12), paper_of(612), full_trade())
+    == cmyk(200, 200, 200, 12)
+  expect limit_color(cmyk(200, 200, 200, 13), paper_of(612), full_trade())
+    == cmyk(199, 199, 199, 14)
+  expect limit_color(cmyk(255, 230, 200, 27), paper_of(612), full_trade())
+    == cmyk(205, 180, 150, 77)
 }
 
 test "what the table won't trade is reduced" {
   trades = table_of([(0, 0), (100, 20), (255, 20)])
-  expect limit_color(cmyk(220, 180, 100, 0), 240, trades) == cmyk(100, 80, 40, 20)
+  expect limit_color(cmyk(220, 180, 100, 0), paper_of(240), trades) == cmyk(100, 80, 40, 20)
 }
 
 test "gray under solid black is dropped" {
-  expect limit_color(cmyk(255, 200, 100, 245), 600, full_trade()) == cmyk(185, 130, 30, 255)
+  expect limit_color(cmyk(255, 200, 100, 245), paper_of(600), full_trade())
+    == cmyk(185, 130, 30, 255)
 }
 
 // This follows README.md's words, a unit at a time.
-fn model(color: Color, limit: Limit, trades: TradeTable) -> List<Int> {
+fn model(color: Color, paper: Paper, trades: TradeTable) -> List<Int> {
+  limit = paper.limit
   var amounts: List<Int> = [color.cyan, color.magenta, color.yellow, color.black]
   for _ in 0..trades.most_traded(min(min(color.cyan, color.magenta), color.yellow)) {
     if amounts.sum() <= limit { break }
@@ -69,14 +74,14 @@ fn model(color: Color, limit: Limit, trades: TradeTable) -> List<Int> {
   }
 }
 
-fn expect_model(color: Color, limit: Limit, trades: TradeTable) {
-  limited = limit_color(color, limit, trades)
-  expect model(color, limit, trades)
+fn expect_model(color: Color, paper: Paper, trades: TradeTable) {
+  limited = limit_color(color, paper, trades)
+  expect model(color, paper, trades)
     == [limited.cyan, limited.magenta, limited.yellow, limited.black]
 }
 
 test "it matches a slow model on any color" (color: Color, limit: Limit, traded: Amount) {
-  expect_model(color, limit, table_of([(0, 0), (255, traded)]))
+  expect_model(color, paper_of(limit), table_of([(0, 0), (255, traded)]))
 }
 
 test "it matches a slow model on a grid of colors" {
@@ -87,7 +92,7 @@ test "it matches a slow model on a grid of colors" {
     for magenta in levels {
       for yellow in levels {
         for black in levels {
-          expect_model(cmyk(cyan, magenta, yellow, black), limit, trades)
+          expect_model(cmyk(cyan, magenta, yellow, black), paper_of(limit), trades)
         }
       }
     }
@@ -95,6 +100,8 @@ test "it matches a slow model on a grid of colors" {
 }
 
 test "the gradient that the old limiter bands has no band" {
-  expect limit_color(cmyk(128, 128, 128, 255), 612, full_trade()) == cmyk(119, 119, 119, 255)
-  expect limit_color(cmyk(129, 128, 128, 255), 612, full_trade()) == cmyk(119, 118, 118, 255)
+  expect limit_color(cmyk(128, 128, 128, 255), paper_of(612), full_trade())
+    == cmyk(119, 119, 119, 255)
+  expect limit_color(cmyk(129, 128, 128, 255), paper_of(612), full_trade())
+    == cmyk(119, 118, 118, 255)
 }

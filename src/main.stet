@@ -3,7 +3,7 @@ import cli
 import io
 import ./batches { Batch }
 import ./comments
-import ./inks { Color, Limit }
+import ./inks { Color }
 import ./limiter
 import ./page_changes { PageChanges }
 import ./page_jumps { PageJumps }
@@ -88,10 +88,9 @@ fn find_paper(papers: [Paper], name: Str) -> Paper {
   }
 }
 
-// Whether these are the profile's own table, and its limit for the paper with that name.
-spec fn is_for_paper(limit: Limit, trades: TradeTable, printer: Profile, name: Str) -> Bool {
-  trades == printer.trades
-    and printer.papers.any(paper => paper.name == name and paper.limit == limit)
+// Whether these are the profile's own table, and its paper with that name.
+spec fn is_for_paper(paper: Paper, trades: TradeTable, printer: Profile, name: Str) -> Bool {
+  trades == printer.trades and printer.papers.has(paper) and paper.name == name
 }
 
 // Whether at least one color was sampled, and the grid that was asked for if there's no file.
@@ -180,12 +179,12 @@ fn Job.fail_if_empty(self) {
   if @pages_read == 0 { fail Failure.no_colors("{@name}: there are no colors in it") }
 }
 
-fn limit_pages(file: cli.FileOrDash, limit: Limit, trades: TradeTable) {
+fn limit_pages(file: cli.FileOrDash, paper: Paper, trades: TradeTable) {
   var job = Job.open(file)
   io.with_stdout(
     add => loop {
       var page = job.next_page() else break
-      page.limit(limit, trades)
+      page.limit(paper, trades)
       add(pam.header(page))
       add(page.bytes)
     }
@@ -193,15 +192,15 @@ fn limit_pages(file: cli.FileOrDash, limit: Limit, trades: TradeTable) {
 }
 
 fn limit_colors(printer: Profile, options: LimitOptions) {
-  claim before limiter.limit_color(_, limit, trades) {
-    is_for_paper(limit, trades, printer, options.paper)
+  claim before limiter.limit_color(_, paper, trades) {
+    is_for_paper(paper, trades, printer, options.paper)
   }
 
   paper = find_paper(printer.papers, options.paper)
-  if options.pages is some(file) { return limit_pages(file, paper.limit, printer.trades) }
+  if options.pages is some(file) { return limit_pages(file, paper, printer.trades) }
 
   io.with_stdout(add => each_color(options.colors, color => {
-    add("{limiter.limit_color(color, paper.limit, printer.trades)}\n")
+    add("{limiter.limit_color(color, paper, printer.trades)}\n")
   }))
 }
 
@@ -221,8 +220,7 @@ fn tally_samples(papers: [Paper], trades: TradeTable, options: CompareOptions) -
 }
 
 spec fn are_tallies_of(tallies: [Tally], papers: [Paper], trades: TradeTable) -> Bool {
-  tallies.size == papers.size
-    and every at, tally in tallies { tally.is_right(papers[at].limit, trades) }
+  tallies.size == papers.size and every at, tally in tallies { tally.is_right(papers[at], trades) }
 }
 
 fn tally_batch(edit tallies: List<Tally>, colors: [Color], papers: [Paper], trades: TradeTable) {
@@ -231,7 +229,7 @@ fn tally_batch(edit tallies: List<Tally>, colors: [Color], papers: [Paper], trad
   claim tallies.size == papers.size
   claim every at, tally in tallies { tally.colors() == (old tallies)[at].colors() + colors }
 
-  for at, paper in papers { tallies[at].add_all(colors, paper.limit, trades) }
+  for at, paper in papers { tallies[at].add_all(colors, paper, trades) }
 }
 
 // Returns each paper's tally, and each paper's jumps on every page.
@@ -261,7 +259,7 @@ fn tally_pages(
         pixels_read() == if each < at { tally.colors() } else { tally.colors() + page.colors() }
       }
 
-      found = page_jumps.tally_page(edit tallies[at], job.pages_read, page, paper.limit, trades)
+      found = page_jumps.tally_page(edit tallies[at], job.pages_read, page, paper, trades)
       jumps[at].push(found)
     }
   }
@@ -286,14 +284,14 @@ fn compare(printer: Profile, options: CompareOptions) {
   io.with_stdout(add => {
     add(report.warnings(printer.trades))
     for at, paper in papers {
-      jumps = chosen_ramps.map(each => (each.name, each.ramp.jumps(paper.limit, printer.trades)))
+      jumps = chosen_ramps.map(each => (each.name, each.ramp.jumps(paper, printer.trades)))
       if at > 0 { add("\n") }
       add(report.comparison(paper, jumps, jumps_on_pages[at], tallies[at]))
     }
   })
 }
 
-fn list_page_changes(file: cli.FileOrDash, limit: Limit, trades: TradeTable) {
+fn list_page_changes(file: cli.FileOrDash, paper: Paper, trades: TradeTable) {
   claim if succeeds { has_read_pages() }
   claim before PageChanges.each_by_use(listed, _) { listed.colors() == pixels_read() }
 
@@ -302,7 +300,7 @@ fn list_page_changes(file: cli.FileOrDash, limit: Limit, trades: TradeTable) {
     invariant (job.pages_read > 0) == (pixels_read().size > 0)
     invariant changes.colors() == pixels_read()
 
-    changes.add_page(job.pages_read, page, limit, trades)
+    changes.add_page(job.pages_read, page, paper, trades)
   }
 
   job.fail_if_empty()
@@ -315,12 +313,12 @@ fn list_page_changes(file: cli.FileOrDash, limit: Limit, trades: TradeTable) {
 fn list_changes(printer: Profile, options: ChangesOptions) {
   claim if succeeds and options.pages is none { has_sampled(options.colors, options.step) }
   claim if succeeds and options.pages is not none { has_read_pages() }
-  claim before samples.outcomes(_, limit, trades) {
-    is_for_paper(limit, trades, printer, options.paper)
+  claim before samples.outcomes(_, paper, trades) {
+    is_for_paper(paper, trades, printer, options.paper)
   }
 
   paper = find_paper(printer.papers, options.paper)
-  if options.pages is some(file) { return list_page_changes(file, paper.limit, printer.trades) }
+  if options.pages is some(file) { return list_page_changes(file, paper, printer.trades) }
 
   io.with_stdout(add => {
     // The heading waits, since a list with no colors is the one case that doesn't get it.
@@ -328,7 +326,7 @@ fn list_changes(printer: Profile, options: ChangesOptions) {
     each_batch(options.colors, options.step, colors => {
       add(unprinted_heading)
       unprinted_heading = ""
-      outcomes = samples.outcomes(colors, paper.limit, printer.trades)
+      outcomes = samples.outcomes(colors, paper, printer.trades)
       for change in samples.changes(outcomes) { add(report.change_line(change)) }
     }) catch e {
       if e is not Failure(:no_colors(_)) { add(unprinted_heading) }

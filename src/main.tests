@@ -1,7 +1,7 @@
 // These tests run the real main on a simulated machine.
 import server/scenarios { CommandResult, run_command, start_command, write_file }
-import ./helpers { Picture, Sketch, old_model, pam_of, table_of }
-import ./inks { Amount, cmyk }
+import ./helpers { Picture, Sketch, old_model, pam_of, paper_of, table_of }
+import ./inks { Amount, Limit, cmyk }
 
 const printer = "paper plain 200%\npaper matte 612\ntrade 0 0\ntrade 255 255\n"
 const swatches = "# text\n0,0,0,255\n\n255, 230, 200, 27  # brown\r\n128,128,128,255"
@@ -434,7 +434,7 @@ fn listing(colors: [Color], limit: Limit, traded: Amount) -> CommandResult {
   var stdout = "color\told\tnew\tdifference\n"
   for color in colors {
     by_old = old_model(color, limit)
-    by_new = limiter.limit_color(color, limit, trades)
+    by_new = limiter.limit_color(color, paper_of(limit), trades)
     if by_old != by_new {
       stdout.add("{color}\t{by_old}\t{by_new}\t{inks.distance(by_old, by_new)}\n")
     }
@@ -912,7 +912,8 @@ test "compare agrees with a model on any pages" (sketches: [Sketch; 3], limit: L
     var expected = plain_lines(run_command("{command} --colors list").stdout)
     for index, picture in pictures {
       by_old = page_jump(index + 1, picture, color => old_model(color, limit))
-      by_new = page_jump(index + 1, picture, color => limiter.limit_color(color, limit, trades))
+      by_new =
+        page_jump(index + 1, picture, color => limiter.limit_color(color, paper_of(limit), trades))
       expected.insert(3 + index, "page {index + 1} {by_old} {by_new}")
     }
 

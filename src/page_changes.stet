@@ -1,6 +1,7 @@
 // Gathers the colors in a job's pages that would print differently, with how much each is used.
-import ./inks { Color, Limit, cmyk }
+import ./inks { Color, cmyk }
 import ./pages { Page, Place }
+import ./profile { Paper }
 import ./samples { Outcome }
 import ./trade_table { TradeTable }
 
@@ -47,13 +48,13 @@ fn PageChanges.add(edit self, outcome: Outcome, place: Place) {
   @entries.get_or_insert(pack(outcome.color), unused).pixels += 1
 }
 
-pub fn PageChanges.add_page(edit self, number: Int, page: Page, limit: Limit, trades: TradeTable) {
+pub fn PageChanges.add_page(edit self, number: Int, page: Page, paper: Paper, trades: TradeTable) {
   claim @colors() == (old self).colors() + page.colors()
 
   for y in 0..page.height {
     invariant @colors() == (old self).colors() + page.colors()[..page.width * y]
 
-    row = samples.outcomes(page.row(y), limit, trades)
+    row = samples.outcomes(page.row(y), paper, trades)
     spec before = @compared
     for x, outcome in row {
       invariant @compared == before + row[..x]

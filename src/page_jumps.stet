@@ -1,9 +1,10 @@
 // The jumps that a limiter leaves in a page.
 part page_jumps_proof
 
-import ./inks { Amount, Color, Limit, distance }
+import ./inks { Amount, Color, distance }
 import ./limiter
 import ./pages { Page, Place }
+import ./profile { Paper }
 import ./samples { Outcome, Tally }
 import ./trade_table { TradeTable }
 
@@ -45,14 +46,14 @@ pub fn tally_page(
   edit tally: Tally,
   number: Int,
   page: Page,
-  limit: Limit,
+  paper: Paper,
   trades: TradeTable,
 ) -> PageJumps {
   claim tally.colors() == (old tally).colors() + page.colors()
-  claim if (old tally).is_right(limit, trades) { tally.is_right(limit, trades) }
+  claim if (old tally).is_right(paper, trades) { tally.is_right(paper, trades) }
   claim compared_rows().size == page.height
   claim every y, row in compared_rows() { row.map(pixel => pixel.color) == page.row(y) }
-  claim are_limited(compared_rows(), limit, trades)
+  claim are_limited(compared_rows(), paper, trades)
   claim result.by_old.is_largest(compared_rows(), :old_limiter)
   claim result.by_new.is_largest(compared_rows(), :new_limiter)
   claim result.by_old.at.page == number and result.by_new.at.page == number
@@ -61,15 +62,15 @@ pub fn tally_page(
   var jumps = PageJumps { by_old: no_jump, by_new: no_jump }, above = List<Outcome>()
   for y in 0..page.height {
     invariant tally.colors() == (old tally).colors() + page.colors()[..page.width * y]
-    invariant if (old tally).is_right(limit, trades) { tally.is_right(limit, trades) }
+    invariant if (old tally).is_right(paper, trades) { tally.is_right(paper, trades) }
     invariant compared_rows().size == y and above == if y > 0 { compared_rows()[y - 1] } else { [] }
     invariant every done, row in compared_rows() { row.map(pixel => pixel.color) == page.row(done) }
-    invariant are_limited(compared_rows(), limit, trades)
+    invariant are_limited(compared_rows(), paper, trades)
     invariant jumps.by_old.is_largest(compared_rows(), :old_limiter)
     invariant jumps.by_new.is_largest(compared_rows(), :new_limiter)
 
-    row = samples.outcomes(page.row(y), limit, trades)
-    tally.add_outcomes(row, limit)
+    row = samples.outcomes(page.row(y), paper, trades)
+    tally.add_outcomes(row, paper.limit)
     jumps.add_row(number, y, row, above)
     above = row
   }

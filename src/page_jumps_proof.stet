@@ -64,10 +64,10 @@ spec fn PageJump.follows(
 }
 
 // Whether the new results in these rows are the new limiter's for this paper and table.
-spec fn are_limited(rows: [List<Outcome>], limit: Limit, trades: TradeTable) -> Bool {
+spec fn are_limited(rows: [List<Outcome>], paper: Paper, trades: TradeTable) -> Bool {
   every row in rows {
     every pixel in row {
-      pixel.by_new == limiter.limit_color(pixel.color, limit, trades)
+      pixel.by_new == limiter.limit_color(pixel.color, paper, trades)
     }
   }
 }
@@ -77,17 +77,17 @@ spec fn are_limited(rows: [List<Outcome>], limit: Limit, trades: TradeTable) -> 
 pub proof fn jump_stays_small(
   jump: PageJump,
   rows: [List<Outcome>],
-  limit: Limit,
+  paper: Paper,
   trades: TradeTable,
 ) {
-  require jump.is_largest(rows, :new_limiter), are_limited(rows, limit, trades), trades.has_slope(1)
+  require jump.is_largest(rows, :new_limiter), are_limited(rows, paper, trades), trades.has_slope(1)
   claim jump.size <= 5
 
   prove every a: Color, b: Color {
     if distance(a, b) <= 1 {
-      distance(limiter.limit_color(a, limit, trades), limiter.limit_color(b, limit, trades)) <= 5
+      distance(limiter.limit_color(a, paper, trades), limiter.limit_color(b, paper, trades)) <= 5
     }
   } by {
-    if distance(a, b) <= 1 { limiter.gentle_table_draws_no_band(a, b, limit, trades, 1) }
+    if distance(a, b) <= 1 { limiter.gentle_table_draws_no_band(a, b, paper, trades, 1) }
   }
 }

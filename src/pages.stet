@@ -1,6 +1,7 @@
 // A page of a job, as a CMYK image.
-import ./inks { Color, Limit, cmyk }
+import ./inks { Color, cmyk }
 import ./limiter
+import ./profile { Paper }
 import ./trade_table { TradeTable }
 
 // A width or a height, in pixels.
@@ -37,24 +38,24 @@ pub fn Page.row(self, y: Int) -> List<Color> {
 }
 
 // Limits every pixel. It's done in place, since a page can take over a gigabyte.
-pub fn Page.limit(edit self, limit: Limit, trades: TradeTable) {
+pub fn Page.limit(edit self, paper: Paper, trades: TradeTable) {
   claim @width == old @width and @height == old @height
   claim every pixel in 0..@width * @height {
-    color_in(@bytes, pixel) == limiter.limit_color(color_in(old @bytes, pixel), limit, trades)
+    color_in(@bytes, pixel) == limiter.limit_color(color_in(old @bytes, pixel), paper, trades)
   }
 
-  limit_pixels(edit @bytes, limit, trades)
+  limit_pixels(edit @bytes, paper, trades)
 }
 
-fn limit_pixels(edit bytes: [u8], limit: Limit, trades: TradeTable) {
+fn limit_pixels(edit bytes: [u8], paper: Paper, trades: TradeTable) {
   for pixel in 0..bytes.size / 4 {
     invariant every done in 0..pixel {
-      color_in(bytes, done) == limiter.limit_color(color_in(old bytes, done), limit, trades)
+      color_in(bytes, done) == limiter.limit_color(color_in(old bytes, done), paper, trades)
     }
 
     at = 4 * pixel
     color = cmyk(bytes[at], bytes[at + 1], bytes[at + 2], bytes[at + 3])
-    limited = limiter.limit_color(color, limit, trades)
+    limited = limiter.limit_color(color, paper, trades)
     bytes[at] = u8(limited.cyan)
     bytes[at + 1] = u8(limited.magenta)
     bytes[at + 2] = u8(limited.yellow)

@@ -1,7 +1,8 @@
 // Gradients, and the jumps that a limiter leaves in them.
-import ./inks { Amount, Color, Limit, between, cmyk, distance, is_on_line, solid }
+import ./inks { Amount, Color, between, cmyk, distance, is_on_line, solid }
 import ./limiter
 import ./old_limiter
+import ./profile { Paper }
 import ./trade_table { TradeTable }
 
 pub data Ramp { from: Color, to: Color }
@@ -101,15 +102,15 @@ fn largest_jump(colors: [Color], printed: [Color]) -> Jump {
 
 pub data Jumps { by_old: Jump, by_new: Jump }
 
-pub fn Ramp.jumps(self, limit: Limit, trades: TradeTable) -> Jumps {
+pub fn Ramp.jumps(self, paper: Paper, trades: TradeTable) -> Jumps {
   claim any old_limiter.limit_all(sent, asked) returned by_old {
-    sent == @colors() and asked == limit and is_largest_jump(result.by_old, sent, by_old)
+    sent == @colors() and asked == paper.limit and is_largest_jump(result.by_old, sent, by_old)
   }
 
   claim is_largest_jump(
     result.by_new,
     @colors(),
-    @colors().map(color => limiter.limit_color(color, limit, trades)),
+    @colors().map(color => limiter.limit_color(color, paper, trades)),
   )
 
   // No ramp has a band, unless the table has one of its own.
@@ -117,14 +118,14 @@ pub fn Ramp.jumps(self, limit: Limit, trades: TradeTable) -> Jumps {
     if trades.has_slope(slope) { result.by_new.size <= 3 + 2 * slope }
   } by {
     if trades.has_slope(slope) {
-      jumps_stay_small(result.by_new, @colors(), limit, trades, slope)
+      jumps_stay_small(result.by_new, @colors(), paper, trades, slope)
     }
   }
 
   colors = @colors()
   Jumps {
-    by_old: largest_jump(colors, old_limiter.limit_all(colors, limit)),
-    by_new: largest_jump(colors, colors.map(color => limiter.limit_color(color, limit, trades))),
+    by_old: largest_jump(colors, old_limiter.limit_all(colors, paper.limit)),
+    by_new: largest_jump(colors, colors.map(color => limiter.limit_color(color, paper, trades))),
   }
 }
 
@@ -158,11 +159,11 @@ proof fn steps_are_neighbors(ramp: Ramp, a: Color, b: Color, step: Int) {
 proof fn jumps_stay_small(
   jump: Jump,
   colors: [Color],
-  limit: Limit,
+  paper: Paper,
   trades: TradeTable,
   slope: Int,
 ) {
-  spec printed = colors.map(color => limiter.limit_color(color, limit, trades))
+  spec printed = colors.map(color => limiter.limit_color(color, paper, trades))
 
   require slope >= 1, trades.has_slope(slope), is_largest_jump(jump, colors, printed)
   require every i in 1..colors.size { distance(colors[i - 1], colors[i]) <= 1 }
@@ -170,6 +171,6 @@ proof fn jumps_stay_small(
   claim jump.size <= 3 + 2 * slope
 
   prove every i in 1..colors.size { distance(printed[i - 1], printed[i]) <= 3 + 2 * slope } by {
-    limiter.gentle_table_draws_no_band(colors[i - 1], colors[i], limit, trades, slope)
+    limiter.gentle_table_draws_no_band(colors[i - 1], colors[i], paper, trades, slope)
   }
 }

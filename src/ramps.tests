@@ -1,4 +1,4 @@
-import ./helpers { table_of }
+import ./helpers { paper_of, table_of }
 
 test "a ramp runs from end to end in steps of one" (ramp: Ramp) {
   colors = ramp.colors()
@@ -17,14 +17,14 @@ expect Ramp.read("1,2,3,4") is none and Ramp.read("1,2,3,4:1,2,3,4:1,2,3,4") is 
 
 test "the old limiter's band is found" {
   ramp = Ramp { from: cmyk(125, 128, 128, 255), to: cmyk(131, 128, 128, 255) }
-  jumps = ramp.jumps(612, table_of([(0, 0), (255, 255)]))
+  jumps = ramp.jumps(paper_of(612), table_of([(0, 0), (255, 255)]))
   expect jumps.by_old == Jump { size: 12, at: cmyk(129, 128, 128, 255) }
   expect jumps.by_new.size == 1
 }
 
 test "a cliff in the table shows up as a jump" {
   ramp = Ramp { from: cmyk(190, 190, 190, 0), to: cmyk(210, 210, 210, 0) }
-  jumps = ramp.jumps(450, table_of([(0, 0), (199, 0), (200, 40), (255, 40)]))
+  jumps = ramp.jumps(paper_of(450), table_of([(0, 0), (199, 0), (200, 40), (255, 40)]))
   expect jumps.by_new == Jump { size: 40, at: cmyk(200, 200, 200, 0) }
 }
 
@@ -40,13 +40,13 @@ test "of jumps that tie, the first is reported" {
   expect largest_jump(colors, printed) == Jump { size: 7, at: cmyk(0, 0, 0, 2) }
 }
 
-test "a ramp of one color has no jump" (color: Color, limit: Limit) {
-  jumps = Ramp { from: color, to: color }.jumps(limit, table_of([(0, 0), (255, 255)]))
+test "a ramp of one color has no jump" (color: Color, limit: inks.Limit) {
+  jumps = Ramp { from: color, to: color }.jumps(paper_of(limit), table_of([(0, 0), (255, 255)]))
   expect jumps.by_old.size == 0 and jumps.by_new.size == 0
 }
 
-test "a gentle table leaves no jump above 5" (ramp: Ramp, limit: Limit, traded: Amount) {
-  expect ramp.jumps(limit, table_of([(0, 0), (255, traded)])).by_new.size <= 5
+test "a gentle table leaves no jump above 5" (ramp: Ramp, limit: inks.Limit, traded: Amount) {
+  expect ramp.jumps(paper_of(limit), table_of([(0, 0), (255, traded)])).by_new.size <= 5
 }
 
 test "the standard ramps lead from white, black and each pair of solid inks into the dark" {

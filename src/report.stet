@@ -1,6 +1,6 @@
 // Words the results of a comparison.
 import unicode
-import ./inks { Amount, Color, Limit, distance }
+import ./inks { Amount, Color, distance }
 import ./limiter
 import ./page_changes { UsedChange }
 import ./page_jumps { PageJumps }
@@ -22,12 +22,12 @@ pub fn warnings(trades: TradeTable) -> Text {
   if lines.is_empty() { "" } else { lines + "\n" }
 }
 
-pub proof fn no_warning_means_no_band(a: Color, b: Color, limit: Limit, trades: TradeTable) {
+pub proof fn no_warning_means_no_band(a: Color, b: Color, paper: Paper, trades: TradeTable) {
   require warnings(trades).is_empty(), distance(a, b) <= 1
-  claim distance(limiter.limit_color(a, limit, trades), limiter.limit_color(b, limit, trades)) <= 5
+  claim distance(limiter.limit_color(a, paper, trades), limiter.limit_color(b, paper, trades)) <= 5
 
   trade_table.gentle_rows_give_a_gentle_table(trades, trades.rows, 1)
-  limiter.gentle_table_draws_no_band(a, b, limit, trades, 1)
+  limiter.gentle_table_draws_no_band(a, b, paper, trades, 1)
 }
 
 pub fn comparison(paper: Paper, ramps: [(Text, Jumps)], pages: [PageJumps], tally: Tally) -> Text {

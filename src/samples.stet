@@ -5,6 +5,7 @@ import ./batches { Batch, handed_over }
 import ./inks { Amount, Color, Limit, cmyk, distance, solid }
 import ./limiter
 import ./old_limiter
+import ./profile { Paper }
 import ./trade_table { TradeTable }
 
 pub type Step = Int where 1 <= it <= solid, "must be from 1 to 255"
@@ -68,21 +69,21 @@ pub fn Outcome.difference(self) -> Amount {
   distance(@by_old, @by_new)
 }
 
-pub fn outcomes(colors: [Color], limit: Limit, trades: TradeTable) -> List<Outcome> {
+pub fn outcomes(colors: [Color], paper: Paper, trades: TradeTable) -> List<Outcome> {
   claim result.map(outcome => outcome.color) == colors
   claim every outcome in result {
-    outcome.by_new == limiter.limit_color(outcome.color, limit, trades)
+    outcome.by_new == limiter.limit_color(outcome.color, paper, trades)
   }
 
   claim any old_limiter.limit_all(sent, asked) returned by_old {
-    sent == colors and asked == limit and result.map(outcome => outcome.by_old) == by_old
+    sent == colors and asked == paper.limit and result.map(outcome => outcome.by_old) == by_old
   }
 
-  by_old = old_limiter.limit_all(colors, limit)
+  by_old = old_limiter.limit_all(colors, paper.limit)
   List.filled_by(colors.size, at => Outcome {
     color: colors[at],
     by_old: by_old[at],
-    by_new: limiter.limit_color(colors[at], limit, trades),
+    by_new: limiter.limit_color(colors[at], paper, trades),
   })
 }
 
@@ -140,9 +141,9 @@ spec fn Tally.adds_up(self, limit: Limit) -> Bool {
 pub spec fn Tally.colors(self) -> [Color] { @compared.map(outcome => outcome.color) }
 
 // Whether it adds up, and its new results are the new limiter's for this paper and table.
-pub spec fn Tally.is_right(self, limit: Limit, trades: TradeTable) -> Bool {
-  @adds_up(limit) and every outcome in @compared {
-    outcome.by_new == limiter.limit_color(outcome.color, limit, trades)
+pub spec fn Tally.is_right(self, paper: Paper, trades: TradeTable) -> Bool {
+  @adds_up(paper.limit) and every outcome in @compared {
+    outcome.by_new == limiter.limit_color(outcome.color, paper, trades)
   }
 }
 
@@ -170,13 +171,13 @@ pub fn Tally.add_outcomes(edit self, batch: [Outcome], limit: Limit) {
   for outcome in batch { @add(outcome, limit) }
 }
 
-pub fn Tally.add_all(edit self, colors: [Color], limit: Limit, trades: TradeTable) {
+pub fn Tally.add_all(edit self, colors: [Color], paper: Paper, trades: TradeTable) {
   claim any outcomes(sent, asked, used) returned batch {
-    sent == colors and asked == limit and used == trades and @compared == old @compared + batch
+    sent == colors and asked == paper and used == trades and @compared == old @compared + batch
   }
 
   claim @colors() == (old self).colors() + colors
-  claim if (old self).is_right(limit, trades) { @is_right(limit, trades) }
+  claim if (old self).is_right(paper, trades) { @is_right(paper, trades) }
 
-  @add_outcomes(outcomes(colors, limit, trades), limit)
+  @add_outcomes(outcomes(colors, paper, trades), paper.limit)
 }

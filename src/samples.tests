@@ -1,4 +1,4 @@
-import ./helpers { table_of }
+import ./helpers { paper_of, table_of }
 
 expect levels(255) == [0, 255] and levels(100) == [0, 100, 200, 255]
 expect levels(85) == [0, 85, 170, 255] and levels(1).size == 256
@@ -23,7 +23,7 @@ fn figures(tally: Tally) -> (Int, Int, Int, Outcome?, InkUse, InkUse, InkUse) {
 test "a tally counts the colors and their ink" {
   colors = [cmyk(255, 255, 102, 0), cmyk(255, 255, 255, 255), cmyk(250, 200, 150, 100)]
   var tally = Tally {}
-  tally.add_all(colors, 612, table_of([(0, 0), (255, 255)]))
+  tally.add_all(colors, paper_of(612), table_of([(0, 0), (255, 255)]))
   expect figures(tally) == figures(Tally {
     sampled: 3,
     over_limit: 2,
@@ -41,7 +41,7 @@ test "a tally counts the colors and their ink" {
 
 test "a color that both limiters cut alike isn't a change" {
   var tally = Tally {}
-  tally.add_all([cmyk(9, 9, 9, 9)], 0, table_of([(0, 0), (255, 255)]))
+  tally.add_all([cmyk(9, 9, 9, 9)], paper_of(0), table_of([(0, 0), (255, 255)]))
   expect tally.over_limit == 1 and tally.changed == 0 and tally.most_changed is none
 }
 
@@ -51,17 +51,17 @@ test "of differences that tie, the first is kept, in one batch or across two" {
   trades = table_of([(0, 0), (255, 255)])
   split = each(0..=3)
   var tally = Tally {}
-  tally.add_all(tied[..split], 612, trades)
-  tally.add_all(tied[split..], 612, trades)
-  expect outcomes(tied, 612, trades).map(outcome => outcome.difference()) == [68, 68, 68]
+  tally.add_all(tied[..split], paper_of(612), trades)
+  tally.add_all(tied[split..], paper_of(612), trades)
+  expect outcomes(tied, paper_of(612), trades).map(outcome => outcome.difference()) == [68, 68, 68]
   expect tally.most_changed?.color == tied[0]
 }
 
 test "batches don't affect a tally" (first: List<Color>, second: List<Color>, limit: Limit) {
   trades = table_of([(0, 0), (255, 200)])
   var whole = Tally {}, in_parts = Tally {}
-  whole.add_all(first + second, limit, trades)
-  in_parts.add_all(first, limit, trades)
-  in_parts.add_all(second, limit, trades)
+  whole.add_all(first + second, paper_of(limit), trades)
+  in_parts.add_all(first, paper_of(limit), trades)
+  in_parts.add_all(second, paper_of(limit), trades)
   expect figures(whole) == figures(in_parts)
 }

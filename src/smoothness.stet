@@ -26,70 +26,70 @@ spec fn are_within(a: Color, b: Color, most: Int) -> Bool {
 
 // Neighbors in a gradient come out at most 5 apart in any ink, where the table moves by at most 1
 // between them. Each further unit that the table moves adds at most 2.
-pub proof fn neighbors_stay_close(a: Color, b: Color, limit: Limit, trades: TradeTable) {
+pub proof fn neighbors_stay_close(a: Color, b: Color, paper: Paper, trades: TradeTable) {
   require are_within(a, b, 1)
 
   spec table_step = max((allowed_trade(a, trades) - allowed_trade(b, trades)).abs(), 1)
-  claim are_within(limit_color(a, limit, trades), limit_color(b, limit, trades), 3 + 2 * table_step)
+  claim are_within(limit_color(a, paper, trades), limit_color(b, paper, trades), 3 + 2 * table_step)
 
-  colored_inks_rise_little(a, b, limit, trades, table_step)
-  colored_inks_rise_little(b, a, limit, trades, table_step)
+  colored_inks_rise_little(a, b, paper, trades, table_step)
+  colored_inks_rise_little(b, a, paper, trades, table_step)
 }
 
 // The same, for a table that moves by at most `slope` from each gray to the next.
 pub proof fn gentle_table_draws_no_band(
   a: Color,
   b: Color,
-  limit: Limit,
+  paper: Paper,
   trades: TradeTable,
   slope: Int,
 ) {
   require inks.distance(a, b) <= 1, slope >= 1, trades.has_slope(slope)
-  claim inks.distance(limit_color(a, limit, trades), limit_color(b, limit, trades)) <= 3 + 2 * slope
+  claim inks.distance(limit_color(a, paper, trades), limit_color(b, paper, trades)) <= 3 + 2 * slope
 
-  neighbors_stay_close(a, b, limit, trades)
+  neighbors_stay_close(a, b, paper, trades)
 }
 
 proof fn colored_inks_rise_little(
   a: Color,
   b: Color,
-  limit: Limit,
+  paper: Paper,
   trades: TradeTable,
   table_step: Int,
 ) {
   require are_within(a, b, 1)
   require table_step >= max((allowed_trade(a, trades) - allowed_trade(b, trades)).abs(), 1)
 
-  spec from = trade(a, limit, trades)
-  spec to = trade(b, limit, trades)
-  spec before = reduce(from, limit)
-  spec after = reduce(to, limit)
+  spec from = trade(a, paper, trades)
+  spec to = trade(b, paper, trades)
+  spec before = reduce(from, paper.limit)
+  spec after = reduce(to, paper.limit)
   spec rise = 2 + 2 * table_step
   claim after.cyan <= before.cyan + rise + 1
   claim after.magenta <= before.magenta + rise + 1
   claim after.yellow <= before.yellow + rise + 1
 
   // If the trade is enough for `a`, its inks aren't reduced, so those of `b` can't get far ahead.
-  if from.total() > limit {
+  if from.total() > paper.limit {
     share_rises_little(
       before.cyan,
       after.cyan,
-      demand_of(from.cyan, from, limit),
-      demand_of(to.cyan, to, limit),
+      demand_of(from.cyan, from, paper.limit),
+      demand_of(to.cyan, to, paper.limit),
       rise,
     )
     share_rises_little(
       before.magenta,
       after.magenta,
-      demand_of(from.magenta, from, limit),
-      demand_of(to.magenta, to, limit),
+      demand_of(from.magenta, from, paper.limit),
+      demand_of(to.magenta, to, paper.limit),
       rise,
     )
     share_rises_little(
       before.yellow,
       after.yellow,
-      demand_of(from.yellow, from, limit),
-      demand_of(to.yellow, to, limit),
+      demand_of(from.yellow, from, paper.limit),
+      demand_of(to.yellow, to, paper.limit),
       rise,
     )
   }
