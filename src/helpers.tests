@@ -2,7 +2,9 @@ import ./inks { Amount, Color, Limit, cmyk }
 import ./profile { Paper }
 import ./trade_table { Draft, TradeTable }
 
-pub fn paper_of(limit: Limit) -> Paper { Paper { name: "a", limit } }
+pub fn paper_of(limit: Limit, ceiling: Amount? = none) -> Paper {
+  Paper { name: "a", limit, ceiling }
+}
 
 // Each row is an amount of gray, and how much of it may be traded.
 pub fn table_of(rows: [(Amount, Amount)]) -> TradeTable {

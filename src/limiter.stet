@@ -28,6 +28,11 @@ pub fn limit_color(color: Color, paper: Paper, trades: TradeTable) -> Color {
   // Black is only cut when it's over the limit by itself.
   claim result.black >= min(color.black, paper.limit)
 
+  // Black is never raised above the ceiling. A color that has more already isn't cut down to it,
+  // since that would draw a band beside its neighbor that's just within the limit.
+  spec highest_black = max(paper.ceiling else 255, color.black)
+  claim result.black <= highest_black
+
   // No more ink is taken away than the paper needs, apart from rounding.
   claim ink_on_paper(result) >= min(ink_on_paper(color), paper.limit - 2)
 
@@ -38,7 +43,7 @@ pub fn limit_color(color: Color, paper: Paper, trades: TradeTable) -> Color {
 
   // Black gains no more than the table allows. The colored inks all lose the same amount, as in a
   // trade, until it has gained all that it can.
-  spec most_black = min(color.black + allowed_trade(color, trades), min(solid, paper.limit))
+  spec most_black = min(color.black + allowed_trade(color, trades), min(highest_black, paper.limit))
   spec lost = color.cyan - result.cyan
   claim result.black <= most_black
   claim if result.black < most_black {
@@ -53,14 +58,22 @@ pub proof fn limiting_again_changes_nothing(color: Color, paper: Paper, trades: 
     == limit_color(color, paper, trades)
 }
 
+// A color whose black doesn't rise past the ceiling anyway prints just as it does without one.
+pub proof fn ceiling_out_of_reach_changes_nothing(color: Color, paper: Paper, trades: TradeTable) {
+  spec without = limit_color(color, Paper { ..paper, ceiling: none }, trades)
+  claim if without.black <= (paper.ceiling else 255) {
+    limit_color(color, paper, trades) == without
+  }
+}
+
 // Trades only as much as the paper needs. The table's whole amount would make a color that's just
 // over the limit jump away from its neighbor that's just within it.
 fn trade(color: Color, paper: Paper, trades: TradeTable) -> Color {
   excess = color.total() - paper.limit
   if excess <= 0 { return color }
 
-  // Each unit that's traded saves two of ink, or three once black is solid and can't take it.
-  black_room = solid - color.black
+  // Each unit that's traded saves two of ink, or three once black has reached the ceiling.
+  black_room = max((paper.ceiling else solid) - color.black, 0)
   needed = min(excess.ceil_div(2), (excess + black_room).ceil_div(3))
   traded = min(needed, trades.most_traded(color.gray()))
   Color {

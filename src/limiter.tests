@@ -43,6 +43,27 @@ test "gray under solid black is dropped" {
     == cmyk(185, 130, 30, 255)
 }
 
+test "gray is dropped once black has reached the ceiling" {
+  expect limit_color(cmyk(255, 200, 100, 190), paper_of(600, 200), full_trade())
+    == cmyk(203, 148, 48, 200)
+  expect limit_color(cmyk(255, 200, 100, 200), paper_of(600, 200), full_trade())
+    == cmyk(203, 148, 48, 200)
+  expect limit_color(cmyk(255, 200, 100, 0), paper_of(405, 0), full_trade())
+    == cmyk(205, 150, 50, 0)
+}
+
+test "a ceiling doesn't thin black text" {
+  expect limit_color(cmyk(0, 0, 0, 255), paper_of(612, 100), full_trade()) == cmyk(0, 0, 0, 255)
+  expect limit_color(cmyk(0, 0, 0, 255), paper_of(200, 100), full_trade()) == cmyk(0, 0, 0, 200)
+}
+
+test "black that came in above the ceiling is kept, so there's no band at the limit" {
+  matte = paper_of(612, 229)
+  expect limit_color(cmyk(119, 119, 119, 255), matte, full_trade()) == cmyk(119, 119, 119, 255)
+  expect limit_color(cmyk(120, 119, 119, 255), matte, full_trade()) == cmyk(119, 118, 118, 255)
+  expect limit_color(cmyk(200, 200, 200, 240), matte, full_trade()) == cmyk(124, 124, 124, 240)
+}
+
 // This follows README.md's words, a unit at a time.
 fn model(color: Color, paper: Paper, trades: TradeTable) -> List<Int> {
   limit = paper.limit
@@ -50,7 +71,7 @@ fn model(color: Color, paper: Paper, trades: TradeTable) -> List<Int> {
   for _ in 0..trades.most_traded(min(min(color.cyan, color.magenta), color.yellow)) {
     if amounts.sum() <= limit { break }
     for ink in 0..3 { amounts[ink] -= 1 }
-    if amounts[3] < 255 { amounts[3] += 1 }
+    if amounts[3] < (paper.ceiling else 255) { amounts[3] += 1 }
   }
 
   if amounts.sum() <= limit { return amounts }
@@ -80,19 +101,20 @@ fn expect_model(color: Color, paper: Paper, trades: TradeTable) {
     == [limited.cyan, limited.magenta, limited.yellow, limited.black]
 }
 
-test "it matches a slow model on any color" (color: Color, limit: Limit, traded: Amount) {
-  expect_model(color, paper_of(limit), table_of([(0, 0), (255, traded)]))
+test "it matches a slow model on any color" (color: Color, paper: Paper, traded: Amount) {
+  expect_model(color, paper, table_of([(0, 0), (255, traded)]))
 }
 
 test "it matches a slow model on a grid of colors" {
   trades = table_of([(0, 0), (60, 0), (160, 60), (255, 150)])
   limit: Limit = each(0, 200, 255, 459, 612, 765, 1020)
+  ceiling: Amount? = each(none, 0, 128, 229, 255)
   levels: [Amount; 7] = [0, 1, 77, 128, 201, 254, 255]
   for cyan in levels {
     for magenta in levels {
       for yellow in levels {
         for black in levels {
-          expect_model(cmyk(cyan, magenta, yellow, black), paper_of(limit), trades)
+          expect_model(cmyk(cyan, magenta, yellow, black), paper_of(limit, ceiling), trades)
         }
       }
     }

@@ -3,7 +3,8 @@ import ./comments
 import ./inks { Amount, Limit, solid }
 import ./trade_table { Draft, Row, TradeTable }
 
-pub data Paper { name: Text, limit: Limit }
+// The ceiling is the most black that a trade may bring a color up to.
+pub data Paper { name: Text, limit: Limit, ceiling: Amount? = none }
 
 // The papers are in the file's order.
 pub data Profile { papers: List<Paper>, trades: TradeTable }

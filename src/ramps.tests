@@ -40,13 +40,13 @@ test "of jumps that tie, the first is reported" {
   expect largest_jump(colors, printed) == Jump { size: 7, at: cmyk(0, 0, 0, 2) }
 }
 
-test "a ramp of one color has no jump" (color: Color, limit: inks.Limit) {
-  jumps = Ramp { from: color, to: color }.jumps(paper_of(limit), table_of([(0, 0), (255, 255)]))
+test "a ramp of one color has no jump" (color: Color, paper: Paper) {
+  jumps = Ramp { from: color, to: color }.jumps(paper, table_of([(0, 0), (255, 255)]))
   expect jumps.by_old.size == 0 and jumps.by_new.size == 0
 }
 
-test "a gentle table leaves no jump above 5" (ramp: Ramp, limit: inks.Limit, traded: Amount) {
-  expect ramp.jumps(paper_of(limit), table_of([(0, 0), (255, traded)])).by_new.size <= 5
+test "a gentle table leaves no jump above 5" (ramp: Ramp, paper: Paper, traded: Amount) {
+  expect ramp.jumps(paper, table_of([(0, 0), (255, traded)])).by_new.size <= 5
 }
 
 test "the standard ramps lead from white, black and each pair of solid inks into the dark" {
