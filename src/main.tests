@@ -925,3 +925,72 @@ test "compare agrees with a model on any pages" (sketches: [Sketch; 3], limit: L
     expect reported.has("Printed differently: {pixels}")
   })
 }
+
+const example_trades = "trade 0 0\ntrade 60 0\ntrade 160 60\ntrade 255 150\n"
+
+const ceilings =
+  "paper plain 200% black 0  # no black is added\npaper matte 240% black 90%\npaper glossy 300%\n"
+    + example_trades
+
+test "limit holds black to the chosen paper's ceiling, if it has one" with scenarios {
+  (paper, input, stdout) = each(
+    ("matte", "255,239,238,132", "138,122,121,229"),
+    ("matte", "255,230,200,27", "205,180,150,77"),
+    ("matte", "255,255,255,229", "127,127,127,229"),
+    ("matte", "255,255,255,97", "130,130,130,222"),
+    ("matte", "255,255,255,0", "178,178,178,77"),
+    ("matte", "255,255,100,220", "164,164,54,229"),
+    ("matte", "40,30,30,200", "40,30,30,200"),
+    ("glossy", "255,255,255,255", "170,170,170,255"),
+    ("glossy", "255,239,238,132", "205,189,188,182"),
+    ("glossy", "0,0,0,255", "0,0,0,255"),
+  )
+  with_tool(() => {
+    write_file("ceilings", ceilings)
+    expect run_command("limit ceilings --paper {paper}", input: "{input}\n")
+      == CommandResult { stdout: "{stdout}\n" }
+  })
+}
+
+test "changes adds no black under a ceiling of 0" with scenarios {
+  with_tool(() => {
+    write_file("ceilings", ceilings)
+    write_file("list", "255,255,255,0\n255,255,80,0\n171,170,170,0\n170,170,170,0\n")
+    expect run_command("changes ceilings --paper plain --colors list") == CommandResult {
+      stdout: "color\told\tnew\tdifference\n"
+        + "255,255,255,0\t169,169,169,0\t170,170,170,0\t1\n"
+        + "255,255,80,0\t214,214,67,0\t224,224,62,0\t10\n",
+    }
+  })
+}
+
+test "a ceiling applies to pages" with scenarios {
+  job = page(2, 2, "WWWWXXXXddd\n\u{7f}\u{7f}\u{7f}_") + page(2, 1, "XXXX\u{0}\u{0}\u{0}@")
+  with_job(job, () => {
+    write_file("thin", "paper thin 300 black 95\n{example_trades}")
+    expect run_command("limit thin --paper thin --pages -", input: job) == CommandResult {
+      stdout: page(2, 2, "DDD_DDD____\u{f}DDD_") + page(2, 1, "DDD_\u{0}\u{0}\u{0}@"),
+    }
+
+    expect run_command(list_job) == CommandResult {
+      stdout: "color\told\tnew\tdifference\tpixels\tfirst\n"
+        + "88,88,88,88\t68,68,68,68\t68,68,68,95\t27\t2\t1:1,0\n"
+        + "87,87,87,87\t74,74,74,74\t68,68,68,95\t21\t1\t1:0,0\n"
+        + "100,100,100,10\t93,93,93,9\t95,95,95,15\t6\t1\t1:0,1\n"
+        + "127,127,127,95\t79,79,79,59\t68,68,68,95\t36\t1\t1:1,1\n",
+    }
+  })
+}
+
+test "a wrong ceiling is reported with its line, whichever paper is chosen" with scenarios {
+  message = "`black` takes one ceiling, a whole number from 0 to 255, or from 0% to 100%"
+  with_tool(() => {
+    write_file("high", "paper plain 200%\npaper matte 240% black 101%\n{example_trades}")
+    expect run_command("limit high --paper plain", input: "0,0,0,0\n")
+      == refused(1, "high: line 2: {message}")
+
+    papers = "paper plain 200% black 100%\npaper glossy 300%\npaper matte 240% black\n"
+    write_file("bare", papers + example_trades)
+    expect run_command("compare bare") == refused(1, "bare: line 3: {message}")
+  })
+}

@@ -15,6 +15,7 @@ pub data Mistake { line_number: Int?, message: LogLine }
 table Problem    | message: LogLine {
   unknown_line   | "expected `paper NAME LIMIT` or `trade GRAY BLACK`"
   bad_limit      | "a limit is a whole number from 0 to 1020, or from 0% to 400%"
+  bad_ceiling    | "`black` takes one ceiling, a whole number from 0 to 255, or from 0% to 100%"
   bad_amount     | "a trade's amounts are whole numbers from 0 to 255"
   repeated_paper | "there's already a paper with this name"
   hidden_line    | comments.hidden_line_message
@@ -40,6 +41,17 @@ spec fn limit_written(word: [u8]) -> Int? {
   if sum <= 1020 { sum } else { none }
 }
 
+// The ceiling that a word such as 229 or 90% asks for, if one ink can reach it.
+spec fn ceiling_written(word: [u8]) -> Int? {
+  if word.ends_with("%") {
+    percent = try word[..word.size - 1].parse_digits(10)
+    return if percent <= 100 { percent * 255 / 100 } else { none }
+  }
+
+  amount = try word.parse_digits(10)
+  if amount <= 255 { amount } else { none }
+}
+
 spec fn words_before_comment(line: [u8]) -> List<List<u8>> { line.cut('#').0.word_list() }
 
 spec fn row_on(line: [u8]) -> Row? {
@@ -55,7 +67,13 @@ spec fn is_paper_line(line: [u8]) -> Bool { words_before_comment(line).first() =
 
 spec fn is_paper_on(paper: Paper, line: [u8]) -> Bool {
   words = words_before_comment(line)
-  words.size == 3 and paper.name == words[1] and limit_written(words[2]) == paper.limit
+  ends_right = if paper.ceiling is some(ceiling) {
+    words.size == 5 and words[3] == "black" and ceiling_written(words[4]) == ceiling
+  } else {
+    words.size == 3
+  }
+
+  ends_right and paper.name == words[1] and limit_written(words[2]) == paper.limit
 }
 
 fn lines_of(text: Str) -> List<Str> { text.trim_prefix("\u{feff}").lines() }
@@ -68,6 +86,12 @@ fn parse_limit(word: Str) -> Limit? {
   }
 
   Limit.of(try word.parse_digits(10))
+}
+
+fn parse_ceiling(word: Str) -> Amount? {
+  claim result == ceiling_written(word)
+
+  Amount.of(try parse_limit(word))
 }
 
 fn read_line(line: Str, edit papers: List<Paper>, edit draft: Draft) {
@@ -89,11 +113,20 @@ fn read_line(line: Str, edit papers: List<Paper>, edit draft: Draft) {
   if comments.hides_a_line(line) { fail Problem.hidden_line }
 
   (content, _) = line.cut('#')
-  match content.words().list() {
+  words = content.words().list()
+  match words {
     [] => {}
-    ["paper", name, limit] => {
+    ["paper", name, limit] | ["paper", name, limit, "black", ..] => {
       if papers.any(paper => paper.name == name) { fail Problem.repeated_paper }
-      papers.push(Paper { name, limit: parse_limit(limit) else fail Problem.bad_limit })
+      papers.push(Paper {
+        name,
+        limit: parse_limit(limit) else fail Problem.bad_limit,
+        ceiling: match words[3..] {
+          [] => none
+          ["black", ceiling] => some(parse_ceiling(ceiling) else fail Problem.bad_ceiling)
+          else => fail Problem.bad_ceiling
+        },
+      })
     }
     ["trade", gray, traded] => draft.add_row(
       inks.parse_amount(gray) else fail Problem.bad_amount,

@@ -25,6 +25,41 @@ test "a limit that's out of range or isn't a whole number is refused" {
     == (3, "a limit is a whole number from 0 to 1020, or from 0% to 400%")
 }
 
+test "a ceiling is an amount, or a percentage that rounds down" {
+  expect ["0", "0%", "90%", "99%", "100%", "229", "255"].map(word => parse_ceiling(word))
+    == [0, 0, 229, 252, 255, 229, 255]
+}
+
+test "each paper has its own ceiling, or none" (limit: Limit, ceiling: Amount) {
+  profile = parse("paper black {limit}\tblack  {ceiling}# wet\npaper b 612 # black 9\n{trades}")
+  expect profile.papers
+    == [Paper { name: "black", limit, ceiling }, Paper { name: "b", limit: 612 }]
+}
+
+test "a ceiling that's missing, out of range or followed by more is refused" {
+  ceiling = each(
+    "",
+    "# 90%",
+    "101%",
+    "256",
+    "-1",
+    "+5",
+    "2.5",
+    "%",
+    "90 %",
+    "9 black 9",
+    "99999999999999999999999",
+  )
+  expect mistake_in("{trades}paper plain 240% black {ceiling}")
+    == (3, "`black` takes one ceiling, a whole number from 0 to 255, or from 0% to 100%")
+}
+
+test "only a ceiling may follow a limit" {
+  ending = each("90%", "Black 90%", "cyan 90%", "black90%", "90% black")
+  expect mistake_in("{trades}paper plain 240% {ending}")
+    == (3, "expected `paper NAME LIMIT` or `trade GRAY BLACK`")
+}
+
 test "a mistake is reported with its line" {
   expect mistake_in("\npaper plain") == (2, "expected `paper NAME LIMIT` or `trade GRAY BLACK`")
   expect mistake_in("paper a 1\npaper a 2") == (2, "there's already a paper with this name")
@@ -39,7 +74,7 @@ test "a profile needs a paper and a whole table" {
 }
 
 test "damage gives a profile or a mistake, and never a panic" (position: u16, new_byte: u8?) {
-  var input = concat(["paper a 240% # b\npaper b 612\n", trades])
+  var input = concat(["paper a 240% # b\npaper b 612\npaper c 612 black 90%\n", trades])
   index = Int(position) % input.size
   if new_byte is some(byte) { input[index] = byte } else { input.truncate(index) }
   _ = mistake_in(input.utf8_lossy())
