@@ -1,7 +1,7 @@
 // These tests run the real main on a simulated machine.
 import server/scenarios { CommandResult, run_command, start_command, write_file }
 import ./helpers { Picture, Sketch, old_model, pam_of, paper_of, table_of }
-import ./inks { Amount, Limit, cmyk }
+import ./inks { Amount, cmyk }
 
 const printer = "paper plain 200%\npaper matte 612\ntrade 0 0\ntrade 255 255\n"
 const swatches = "# text\n0,0,0,255\n\n255, 230, 200, 27  # brown\r\n128,128,128,255"
@@ -428,13 +428,19 @@ fn grid_of(levels: [Amount]) -> List<Color> {
   colors
 }
 
+// A profile in which this paper is `a`, and whose table rises in a straight line to `traded`.
+fn profile_for(paper: Paper, traded: Amount) -> Text {
+  ceiling = paper.ceiling.map(amount => " black {amount}") else ""
+  "paper other 7 black 3\npaper a {paper.limit}{ceiling}\ntrade 0 0\ntrade 255 {traded}\n"
+}
+
 // What `changes` should print, for a table that rises in a straight line to `traded`.
-fn listing(colors: [Color], limit: Limit, traded: Amount) -> CommandResult {
+fn listing(colors: [Color], paper: Paper, traded: Amount) -> CommandResult {
   trades = table_of([(0, 0), (255, traded)])
   var stdout = "color\told\tnew\tdifference\n"
   for color in colors {
-    by_old = old_model(color, limit)
-    by_new = limiter.limit_color(color, paper_of(limit), trades)
+    by_old = old_model(color, paper.limit)
+    by_new = limiter.limit_color(color, paper, trades)
     if by_old != by_new {
       stdout.add("{color}\t{by_old}\t{by_new}\t{inks.distance(by_old, by_new)}\n")
     }
@@ -453,7 +459,8 @@ test "changes and compare sample the grid that --step asks for" with scenarios {
   (step, levels) = grids[each(0..4)]
   colors = grid_of(levels)
   with_tool(() => {
-    expect run_command("changes printer --paper plain --step {step}") == listing(colors, 510, 255)
+    expect run_command("changes printer --paper plain --step {step}")
+      == listing(colors, paper_of(510), 255)
 
     write_file("grid", colors.map(color => "{color}\n").join(""))
     expect run_command("compare printer --step {step}")
@@ -475,21 +482,21 @@ test "a comparison succeeds just when there's a color to compare" (lines: List<(
     if colors.is_empty() {
       expect listed == refused(1, "list: {no_colors}") and reported == listed
     } else {
-      expect listed == listing(colors, 612, 255)
+      expect listed == listing(colors, paper_of(612), 255)
       expect reported.exit_code == 0 and reported.stdout.contains("sampled: {colors.size}\n")
     }
   })
 }
 
-test "changes agrees with a model on any colors" (colors: List<Color>, limit: Limit, traded: Amount)
+test "changes agrees with a model on any colors" (colors: List<Color>, paper: Paper, traded: Amount)
     with scenarios {
   with_tool(() => {
-    write_file("any", "paper other 7\npaper a {limit}\ntrade 0 0\ntrade 255 {traded}\n")
+    write_file("any", profile_for(paper, traded))
     write_file("colors", colors.map(color => "{color}\n").join(""))
     expected = if colors.is_empty() {
       refused(1, "colors: {no_colors}")
     } else {
-      listing(colors, limit, traded)
+      listing(colors, paper, traded)
     }
 
     expect run_command("changes any --paper a --colors colors") == expected
@@ -568,11 +575,11 @@ test "limit writes each page with a plain header, from a file or standard input"
   })
 }
 
-test "each pixel gets what its color gets in a list" (sketches: List<Sketch>, limit: Limit)
+test "each pixel gets what its color gets in a list" (sketches: List<Sketch>, paper: Paper)
     with scenarios {
   pictures = sketches.map(sketch => sketch.picture())
   with_job(pam_of(pictures), () => {
-    write_file("any", "paper other 7\npaper a {limit}\ntrade 0 0\ntrade 255 200\n")
+    write_file("any", profile_for(paper, 200))
     list = pictures.flat_map(picture => picture.colors).map(color => "{color}\n").join("")
     output = run_command("limit any --paper a", input: list).stdout
     var listed = output.lines().filter_map(line => inks.parse_color(line)).reversed()
@@ -756,7 +763,7 @@ test "a comparison prints nothing if any page is bad" with scenarios {
 }
 
 // What `changes --pages` should print, for a table that rises in a straight line to 200.
-fn page_listing(pictures: [Picture], limit: Limit) -> Text {
+fn page_listing(pictures: [Picture], paper: Paper) -> Text {
   var pixels = List<(Color, Text)>()
   for index, picture in pictures {
     for at, color in picture.colors { pixels.push((color, picture.place(index + 1, at))) }
@@ -767,7 +774,7 @@ fn page_listing(pictures: [Picture], limit: Limit) -> Text {
     for at, (color, place) in pixels {
       if pixels[..at].any(pixel => pixel.0 == color) { continue }
       if pixels.count(pixel => pixel.0 == color) != count { continue }
-      if listing([color], limit, 200).stdout.lines() is [_, line] {
+      if listing([color], paper, 200).stdout.lines() is [_, line] {
         printed += "{line}\t{count}\t{place}\n"
       }
     }
@@ -776,15 +783,15 @@ fn page_listing(pictures: [Picture], limit: Limit) -> Text {
   printed
 }
 
-test "changes agrees with a model on any pages" (sketches: [Sketch; 3], limit: Limit)
+test "changes agrees with a model on any pages" (sketches: [Sketch; 3], paper: Paper)
     with scenarios {
   // The first page comes again, turned into one column, so that pages share colors.
   first = sketches[0].picture()
   pictures = sketches.map(sketch => sketch.picture()) + [Picture { ..first, width: 1 }]
   with_job(pam_of(pictures), () => {
-    write_file("any", "paper other 7\npaper a {limit}\ntrade 0 0\ntrade 255 200\n")
+    write_file("any", profile_for(paper, 200))
     expect run_command("changes any --paper a --pages job.pam")
-      == CommandResult { stdout: page_listing(pictures, limit) }
+      == CommandResult { stdout: page_listing(pictures, paper) }
   })
 }
 
@@ -899,21 +906,20 @@ fn plain_lines(printed: Str) -> List<Text> {
   printed.lines().map(line => line.words().list().join(" "))
 }
 
-test "compare agrees with a model on any pages" (sketches: [Sketch; 3], limit: Limit)
+test "compare agrees with a model on any pages" (sketches: [Sketch; 3], paper: Paper)
     with scenarios {
   pictures = sketches.map(sketch => sketch.picture())
   trades = table_of([(0, 0), (255, 200)])
   command = "compare any --paper a --ramp 0,0,0,0:0,0,0,1"
   with_job(pam_of(pictures), () => {
-    write_file("any", "paper other 7\npaper a {limit}\ntrade 0 0\ntrade 255 200\n")
+    write_file("any", profile_for(paper, 200))
     write_file("list", pictures.flat_map(each => each.colors).map(color => "{color}\n").join(""))
 
     // It's the report on a list of the pixels, with the pages' rows after the ramp's.
     var expected = plain_lines(run_command("{command} --colors list").stdout)
     for index, picture in pictures {
-      by_old = page_jump(index + 1, picture, color => old_model(color, limit))
-      by_new =
-        page_jump(index + 1, picture, color => limiter.limit_color(color, paper_of(limit), trades))
+      by_old = page_jump(index + 1, picture, color => old_model(color, paper.limit))
+      by_new = page_jump(index + 1, picture, color => limiter.limit_color(color, paper, trades))
       expected.insert(3 + index, "page {index + 1} {by_old} {by_new}")
     }
 
@@ -992,5 +998,79 @@ test "a wrong ceiling is reported with its line, whichever paper is chosen" with
     papers = "paper plain 200% black 100%\npaper glossy 300%\npaper matte 240% black\n"
     write_file("bare", papers + example_trades)
     expect run_command("compare bare") == refused(1, "bare: line 3: {message}")
+  })
+}
+
+test "compare gives a paper's ceiling in its heading, even 255" with scenarios {
+  expected = """
+    == matte, limit 612, black 229 ==
+    Largest jump in one ink    old  at               new  at
+    0,0,0,200:255,255,255,200    9  138,138,138,200    2  139,139,139,200
+
+    Colors sampled: 3
+    Over the limit: 2
+    Printed differently: 2
+    Largest difference in one ink: 139, at 255,239,238,132 (old 174,163,162,90, new 138,122,121,229)
+
+    Ink      unlimited    old    new  saved vs unlimited   saved vs old
+    colored      1,557  1,030    822         735 (47.2%)    208 (20.2%)
+    black          372    253    498       -126 (-33.9%)  -245 (-96.8%)
+    all          1,929  1,283  1,320         609 (31.6%)    -37 (-2.9%)
+
+    == satin, limit 612, black 255 ==
+    Largest jump in one ink    old  at               new  at
+    0,0,0,200:255,255,255,200    9  138,138,138,200    2  139,139,139,200
+
+    Colors sampled: 3
+    Over the limit: 2
+    Printed differently: 2
+    Largest difference in one ink: 165, at 255,239,238,132 (old 174,163,162,90, new 130,114,113,255)
+
+    Ink      unlimited    old    new  saved vs unlimited    saved vs old
+    colored      1,557  1,030    774         783 (50.3%)     256 (24.9%)
+    black          372    253    550       -178 (-47.8%)  -297 (-117.4%)
+    all          1,929  1,283  1,324         605 (31.4%)     -41 (-3.2%)
+
+    == glossy, limit 765 ==
+    Largest jump in one ink    old  at               new  at
+    0,0,0,200:255,255,255,200    8  190,190,190,200    2  190,190,190,200
+
+    Colors sampled: 3
+    Over the limit: 2
+    Printed differently: 2
+    Largest difference in one ink: 102, at 255,255,255,200 (old 196,196,196,153, new 170,170,170,255)
+
+    Ink      unlimited    old    new  saved vs unlimited   saved vs old
+    colored      1,557  1,270  1,152         405 (26.0%)     118 (9.3%)
+    black          372    305    477       -105 (-28.2%)  -172 (-56.4%)
+    all          1,929  1,575  1,629         300 (15.6%)    -54 (-3.4%)
+
+    """
+  papers = "paper matte 240% black 90%\npaper satin 240% black 255\npaper glossy 300%\n"
+  with_tool(() => {
+    write_file("three", papers + example_trades)
+    write_file("list", "255,239,238,132\n255,255,255,200\n10,20,30,40\n")
+    expect run_command("compare three --ramp 0,0,0,200:255,255,255,200 --colors list")
+      == CommandResult { stdout: expected }
+  })
+}
+
+test "a ceiling applies to the grid and to ramps" with scenarios {
+  paper = paper_of(510, 40)
+  colors = grid_of([0, 100, 200, 255])
+  with_tool(() => {
+    write_file("any", profile_for(paper, 255))
+    expect run_command("changes any --paper a --step 100") == listing(colors, paper, 255)
+
+    write_file("grid", colors.map(color => "{color}\n").join(""))
+    expect run_command("compare any --step 100") == run_command("compare any --colors grid")
+
+    // With no ceiling, this cliff in the table makes black jump by 40.
+    write_file(
+      "cliff",
+      "paper a 450 black 25\ntrade 0 0\ntrade 199 0\ntrade 200 40\ntrade 255 40\n",
+    )
+    printed = run_command("compare cliff --ramp 190,190,190,0:210,210,210,0 --step 255").stdout
+    expect plain_lines(printed)[4] == "190,190,190,0:210,210,210,0 8 192,192,192,0 25 200,200,200,0"
   })
 }

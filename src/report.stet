@@ -31,7 +31,8 @@ pub proof fn no_warning_means_no_band(a: Color, b: Color, paper: Paper, trades: 
 }
 
 pub fn comparison(paper: Paper, ramps: [(Text, Jumps)], pages: [PageJumps], tally: Tally) -> Text {
-  heading = "== {paper.name}, limit {paper.limit} =="
+  ceiling = paper.ceiling.map(amount => ", black {amount}") else ""
+  heading = "== {paper.name}, limit {paper.limit}{ceiling} =="
   [heading, jump_table(ramps, pages), sample_summary(tally), ink_table(tally)].join("\n")
 }
 
