@@ -89,6 +89,9 @@ fn reduce(color: Color, limit: Limit) -> Color {
   claim is_fair_share(result.cyan, demand_of(color.cyan, color, limit))
   claim is_fair_share(result.magenta, demand_of(color.magenta, color, limit))
   claim is_fair_share(result.yellow, demand_of(color.yellow, color, limit))
+  claim is_rounded_in_turn(result, color, limit - color.black)
+  claim is_rounded_in_turn(turned(result), turned(color), limit - color.black)
+  claim is_rounded_in_turn(turned(turned(result)), turned(turned(color)), limit - color.black)
 
   if color.total() <= limit { return color }
   if color.black >= limit { return cmyk(0, 0, 0, limit) }
