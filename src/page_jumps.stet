@@ -32,6 +32,8 @@ fn PageJumps.add_row(edit self, number: Int, y: Int, row: [Outcome], above: [Out
 
   for x, pixel in row {
     invariant @by_old.follows(old @by_old, y, x, row, above, :old_limiter)
+
+    // The prover can do without this one, but the two limiters are no different here.
     invariant @by_new.follows(old @by_new, y, x, row, above, :new_limiter)
 
     place = Place { page: number, x: u16(x), y: u16(y) }

@@ -136,6 +136,7 @@ proof fn steps_are_neighbors(ramp: Ramp, a: Color, b: Color, step: Int) {
 
   claim distance(a, b) == 1
 
+  // The prover can do without this step, but cyan is no different from the other inks.
   inks.line_keeps_its_slope(a.cyan, b.cyan, ramp.from.cyan, ramp.to.cyan, step, steps, 1)
 
   // The prover can do without this step, but magenta is no different from the other inks.
