@@ -78,35 +78,37 @@ For every color, limit, ceiling and table, the new limiter gives an answer witho
 - A color within the limit is unchanged, and limiting a result again changes nothing.
 - No colored ink ever increases, so pure black never gains any. Equal cyan, magenta and yellow stay equal.
 - Black is only cut when it's over the limit by itself, and then only to the limit.
-- Black is never raised above the ceiling, so a color that comes in at or below it comes out at or below it. If a color's result with no ceiling is within the ceiling anyway, that's the result it gets.
+- Black is never raised above the ceiling, but a color that comes in above the ceiling can come out above it.
+- A ceiling changes nothing for a color whose black would have stayed within it anyway.
 - Black gains no more than the table allows, and no color is scaled down until its black has gained all that the table and the ceiling allow.
-- Two colors that are at most 1 apart in each ink come out at most 5 apart in each, if the table moves by at most 1 between them. Each further unit that the table moves adds at most 2.
+- Two colors that are at most 1 apart in each ink come out at most 5 apart in each, if the trades that the table allows them differ by at most 1. Each further unit of difference adds at most 2.
 
 For every profile that's accepted:
 - Its papers have the names, limits and ceilings that were written, in order, and a percentage rounds down.
 - Its table follows the straight lines between the rows, to the nearest unit, with halves rounding up.
-- If BLACK never moves by more than GRAY does from one row to the next, the table moves by at most 1 from each gray to the next. So no gradient whose inks move in steps of 1 gets a jump above 5, on any paper. With rows up to N times as steep, the bound is 3 + 2N.
-- The warnings that are worked out for `compare` are empty exactly when no pair of rows is steep. If they're empty, no such gradient gets a jump above 5, on any paper.
-- `limit` and `changes` use that table, and the limit and ceiling of the paper that was named.
+- If no pair of rows is steep, no gradient whose inks move in steps of 1 gets a jump above 5, on any paper. If BLACK moves up to N times as far as GRAY between rows, where N is 2, 3 and so on, no jump is above 3 + 2N.
+- `compare` has a warning to print exactly when some pair of rows is steep.
+- `limit` and `changes` use that table, and the limit and ceiling of the paper that was named. For `compare`, that's only tested.
 
-In the comparison, whatever the C code answers:
+The rest is proved one step at a time. That each step is handed the right data is mostly only tested, so no report is proved from end to end.
+
+For ramps, grids and lists, whatever the old limiter answers:
 - A ramp runs in a straight line from end to end, in steps of 1. For each limiter, the jump that's picked is the first of the largest.
-- The grid has every combination of the amounts that `--step` asks for, once, and no other color. A run that succeeds has put all of them in its batches, with none lost or repeated.
-- A run of `changes` or `compare` that succeeds has put at least one color in its batches, whether from the grid or a list, or else has read at least one page.
-- Each color in a batch has one outcome, which holds the C code's answer for that color and its own new result.
-- The changes that are picked from a batch are exactly those where old and new differ.
-- Each paper's tally takes in the whole of each batch that it's given. Its counts and its totals of colored and black ink are exact, and its largest difference is the first of the largest.
+- A run that succeeds on a grid has sampled every combination of the amounts that `--step` asks for, once, and no other color.
+- A run of `changes` or `compare` that succeeds has sampled at least one color, or read at least one page.
+- Each color that's compared is set beside its own old and new results, and is picked as a change exactly when they differ.
+- For the colors that it's given, `compare` gets its counts and its totals of colored and black ink exactly right, and picks the first of the largest differences.
 
-For pages, whatever the C code answers:
-- Limiting a page keeps its size, and gives each pixel the new limiter's result for its color. That `limit` then writes that page, whole and in order, is only tested.
-- A run of `changes` or `compare` that succeeds has gone on until the reader found no more pages. Every pixel that was read has been taken in once: by each paper's tally, or by the counts of `changes`.
-- In those counts, each color has exactly the number of its pixels where old and new differ, and no other color has an entry. So they add up to the number of such pixels, which is what a tally counts too. That the two commands print the same total is only tested.
-- For each limiter, the jump that's picked for a page is the largest between neighbors that were at most 1 apart, and is placed at the first pixel that has it. If the table moves by at most 1 from each gray to the next, as it does when there's no warning, the new limiter's is at most 5.
+For pages, whatever the old limiter answers:
+- Limiting a page keeps its size, and gives each pixel the new limiter's result for its color.
+- A run of `changes` or `compare` that succeeds has read pages until it found no more, and has taken in every pixel once. `compare` does so for each paper.
+- Given each pixel's old and new results, both commands count exactly the pixels where they differ, and `changes` counts them under the right colors. That they're given the right results is only tested, apart from the new results in `compare`.
+- For each limiter, the jump that's picked for a page is the largest between neighbors that were at most 1 apart, and is placed at the first pixel that has it. If no pair of rows is steep, the new limiter's is at most 5.
 
 ## What's only tested
 - **Reading.** That's the command line, including the refusal of a repeated option, lists of colors, PAM files and what makes a page bad, splitting a profile into lines, and that a valid profile is accepted.
-- **The joins between the proved parts.** These are the calls that pass the profile to a command, a file's colors to a batch, a batch to the tally or to the list of changes, and each paper and ramp to its report. Which papers and ramps `compare` picks is only tested too. All that `changes` prints is tested against a model.
-- **The rest of the work on pages.** That's the pages' numbers, which row gets which page's jumps, and the order, first places and old and new results in the list of changes. All three commands are tested against models on generated pages and papers, which is what checks that they give a color the same result, and the built program on A4 pages and on the largest page.
+- **The joins between the proved steps.** These pass the profile to a command, a list's colors on to be sampled, the samples on to be compared and counted, and each paper and ramp to its report. Which papers and ramps `compare` picks is only tested too. All that `changes` prints is tested against a model.
+- **The rest of the work on pages.** That's `limit` writing each page whole and in order, the pages' numbers, which row gets which page's jumps, the order, first places and old and new results in the list of changes, and that `changes` and `compare` print the same total. All three commands are tested against models on generated pages and papers, which is what checks that they give a color the same result. The built program is tested on A4 pages and on the largest page.
 - **All printing,** including the report's sums for all inks and its savings. Of a saving, it's proved only that a ratio is rounded to the nearest tenth of a percent, with a half going up. Its sign and digits are tested. That `compare` prints its warnings, and which pairs they name, is tested on generated tables.
 - **The standard ramps and the example.** The tests check examples/inkjet.report, and the `limit` example and the figures for matte paper above.
 - **The limiter's exact amounts,** including how much gray is dropped once black is at the ceiling, against a slow model.
