@@ -17,3 +17,22 @@ README.md or NOTES.md names each of these but the last. All were seen in the bui
 - **Files.** A job cut at every byte, replaced or emptied while it was read, or appended to by its own run. Also links, folders, slow pipes, closed streams and a full disk.
 - **Size.** A page of 20000 by 20000 took 6 to 18 seconds and 1.5 GB, and `compare --step 1` took 92 seconds for matte. An A4 page of noise, pages 1 pixel wide, 200,000 pages, 5,000 papers and a list of 5 million colors each took at most 5 seconds.
 - **What's called proved,** by putting slips in a copy of the code. Giving `limit` or `changes` the wrong paper for pages fails the proof. But every claim still holds if each pixel's old result is replaced by its new one before it's counted, in `changes --pages` or in `compare --pages`, so that nothing would be reported as different. They hold too if `compare` drops the papers' ceilings. The program as committed gets all of these right.
+
+## 2027-01-09, a second review, at 792200a
+No bug found. This one looked where the first didn't, and used the release that README.md says to ship.
+
+### For the owner to decide
+The four above are still open. These are new, and the one that matters most is first. None is counted as a bug, since the first is what README.md says of `#`, and the others come from outside the program.
+
+1. **A paper's weight, written as `80#`, is taken for its limit.** In `paper cover 80# 240% black 90%`, the `#` starts a comment, so the limit is 80 and there's no ceiling. `limit` then turns black text, `0,0,0,255`, into `0,0,0,80`, and exits with 0. Only the heading in `compare` shows it. That's a usual way to write a weight in the US. Should a `#` that touches a word be refused?
+2. **A job that's canceled can leave half a page.** `limit --pages` was sent SIGTERM halfway through writing an A4 page to a pipe, and stopped after 71 MB of its 139 MB. SIGINT stops it partway too. The exit status shows it, but rule 10 in NOTES.md makes no exception, and half a page wastes a sheet. Should it finish the page first?
+3. **A page that's cut short is filled up from the next job.** Take a job of pages of 100 by 100, keep its first 30,000 bytes, and put a whole job after it. `limit` writes a page 1 whose last quarter is the second job's header and pixels. It then exits with 1, but names page 2. PAM has no mark that could show the cut.
+
+### What was tried
+- **Every color.** All 4.3 billion went through `limit --pages` with `240% black 90%` and the example's table, and matched a separate model in C that trades one unit at a time. `compare` gave the same counts and totals for those pages as for `--step 1`, and its totals of new ink were the model's.
+- **"As before, and as fast."** Without a ceiling, eight large runs on lists, grids and an A4 page gave the same bytes as the release from before ceilings, and took at most 3% longer. So did the five without pages, against the release from before pages.
+- **Long jobs.** On 200 piped pages of about A4, in changing sizes, each command stayed under 140 MB and took under a second a page. The `pixels` column added up to "Printed differently". A list of 450,000 changes, full of ties, had the right order and first places. Six A4 pages of noise took 38 seconds and 3.6 GB in `changes`, which is the 70 bytes a color that README.md gives.
+- **Damaged input.** On 12,000 randomly damaged profiles, lists and jobs, separate readers in Python agreed on what's accepted, what's read from it, and which line or page is named.
+- **As part of a print queue.** Sockets, pipes that don't block, input that comes a byte at a time, a sender that waits for each page's answer, a pause of 15 seconds, `nohup`, one core, and twelve runs at once. If the C code's process is killed, `compare` prints no report and exits with 101.
+- **Shipping and the command line.** A moved out/ folder, a link on the PATH, an empty environment, odd file names, and empty, joined or misplaced options. Without inklimit.foreign, even `limit` won't start, and says why.
+- **Every case that the owner has given,** in all the tickets. 24 of the 25 pass. The other is the `-76.2%` in examples.jsonl, which the last ticket withdrew.
