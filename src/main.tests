@@ -1074,3 +1074,22 @@ test "a ceiling applies to the grid and to ramps" with scenarios {
     expect plain_lines(printed)[4] == "190,190,190,0:210,210,210,0 8 192,192,192,0 25 200,200,200,0"
   })
 }
+
+test "a paper's weight isn't taken for its limit" with scenarios {
+  message = "a `#` starts a comment only at the start of a line, or after a space or a tab"
+  with_tool(() => {
+    write_file("cover", "paper plain 200%\npaper cover 80# 240% black 90%\n{example_trades}")
+    expect run_command("limit cover --paper cover", input: "0,0,0,255\n")
+      == refused(1, "cover: line 2: {message}")
+  })
+}
+
+test "a profile's comment stands apart, but a list's may touch its color" with scenarios {
+  written = "\u{feff}#weights are in 80# form\npaper cover 240% black 90% #80# cover\n"
+    + "paper plain 200%\t#20#\n{example_trades}## the end\n"
+  with_tool(() => {
+    write_file("cover", written.replace("\n", "\r\n"))
+    expect run_command("limit cover --paper cover", input: "0,0,0,255#text\n255,239,238,132")
+      == CommandResult { stdout: "0,0,0,255\n138,122,121,229\n" }
+  })
+}
