@@ -85,3 +85,26 @@ test "any limit and row are read as written" (limit: Limit, traded: Amount) {
   expect profile.papers == [Paper { name: "a", limit }, Paper { name: "A", limit: 0 }]
   expect profile.trades.most_traded(255) == traded
 }
+
+// The papers and the rows that are read, or else the line of the mistake.
+fn reading_of(lines: [Text]) -> (List<Paper>, List<Row>, Int?) {
+  profile = parse(lines.join("\n") + "\n") catch mistake { return ([], [], mistake.line_number) }
+  (profile.papers, profile.trades.rows, none)
+}
+
+test "a comment takes whole words or is refused, wherever it starts" (before: u8) {
+  var lines: List<Text> = ["paper a 240%\tblack 90%", " paper b 612", "trade 0 0", "trade 255 150 "]
+  number = each(0..lines.size)
+  line = lines[number]
+  at = each(0..=line.size)
+  kept = line.first_bytes(at) + each("", "{Char(before)}".replace("\n", "").replace("#", ""))
+
+  lines[number] = kept
+  without_comment = reading_of(lines)
+  lines[number] = "{kept}#{line.last_bytes(line.size - at)}"
+  if kept == "" or kept.ends_with(" ") or kept.ends_with("\t") {
+    expect reading_of(lines) == without_comment
+  } else {
+    expect reading_of(lines) == ([], [], number + 1)
+  }
+}
