@@ -17,6 +17,7 @@
 11. Every pixel of every page is counted once, so the `pixels` column of `changes` adds up to "Printed differently" in `compare`.
 12. Black is never raised above the paper's ceiling. A color that comes in at or below the ceiling comes out at or below it.
 13. All three commands give a color the same new result, whether it's in a list or on a page.
+14. A comment in a profile never takes part of a word. A profile in which it would is refused.
 
 ## Other rules
 - A grid always includes 255, even if the step doesn't land on it. Its colors come in rising order, with black changing fastest and cyan slowest.
@@ -24,7 +25,7 @@
 - A steep or falling trade table is accepted, since a measured one may be.
 - `compare` warns of each pair of neighboring rows that's steep, in the table's order, and doesn't merge pairs that touch. The warnings come once, whichever papers, ramps and samples are chosen, and one blank line follows the last.
 - The table gives the most that may be traded, and a color trades only what the paper needs. A whole trade just past the limit would draw a band there.
-- Blank lines and `#` comments in a list of colors are skipped, and aren't copied to the output.
+- Blank lines and `#` comments in a list of colors are skipped, and aren't copied to the output. There, a `#` may touch the color before it.
 - A line of a profile or a list of colors ends with LF or CR LF. A comment that runs on past a lone CR is refused, since it would hide what looks like the next line.
 - The last line needs no ending, so a file that's cut short inside its last number is read with the smaller number.
 - A bad line in a list of colors stops the run. `limit` and `changes` may have printed earlier colors by then, so check the exit code.

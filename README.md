@@ -16,10 +16,12 @@ A color that's over the limit goes through two stages:
 2. **Reduce.** If it still doesn't fit, black keeps its place and the colored inks share the remaining room in proportion. Spare units go to the largest remainders, and inks that tie are treated alike.
 
 ## The profile
-A profile supplies the papers and the trade table, as [examples/inkjet.profile](examples/inkjet.profile) does. `#` starts a comment.
+A profile supplies the papers and the trade table, as [examples/inkjet.profile](examples/inkjet.profile) does.
 - `paper NAME LIMIT` gives a paper's limit, as a sum of amounts (`612`) or a percentage (`240%`, where one solid ink is 100%).
 - `paper NAME LIMIT black CEILING` also gives a ceiling for black, for a paper that smears. It's an amount from 0 to 255, or a percentage from 0% to 100% that rounds down. With `paper matte 240% black 90%` and the example's table, `255,239,238,132` becomes `138,122,121,229`, and not `130,114,113,255`.
 - `trade GRAY BLACK` says that a color whose least colored ink is GRAY may trade up to BLACK units of it for black. The rows go in order from gray 0 to gray 255, and straight lines join them.
+
+`#` starts a comment at the start of a line, or after a space or a tab. Anywhere else outside a comment it's a mistake, so a paper's weight written as `80#` is refused. **But `80 #` does start a comment,** so `paper cover 80 # 240%` has a limit of 80.
 
 **A ceiling holds back the black that the trade adds, and doesn't cut black that a color came with.** A color that's already above it keeps its black and gains none, since a cut would thin black text and draw a band at the limit. The old limiter knows nothing of ceilings.
 

@@ -8,3 +8,9 @@ pub const hidden_line_message: LogLine =
 pub fn hides_a_line(line: [u8]) -> Bool {
   line.cut('#').1 is some(comment) and comment.trim_end().has('\r')
 }
+
+// A `#` that touches the word before it may be part of that word, as in the paper weight `80#`.
+pub fn touches_a_word(line: [u8]) -> Bool {
+  (content, comment) = line.cut('#')
+  comment is not none and content.last() is some(before) and before is not ' ' | '\t'
+}

@@ -130,9 +130,14 @@ test "no color is lost, however the lines are laid out" (lines: List<(Color?, La
 test "no paper or row is lost, however the lines are laid out" (layouts: [Layout; 6])
     with scenarios {
   lines = ["paper a 600", "", "paper b 500", "trade 0 0", "trade 200 0", "trade 255 255"]
+  varied = List.filled_by(6, at => {
+    gap = if layouts[at].has_comment and lines[at] != "" { " " } else { "" }
+    layouts[at].line(lines[at] + gap)
+  })
+
   with_tool(() => {
     write_file("plain", lines.join("\n"))
-    write_file("varied", List.filled_by(6, at => layouts[at].line(lines[at])).join(""))
+    write_file("varied", varied.join(""))
     whole = run_command("compare plain --step 200").stdout
     expect_whole_or_refused(run_command("compare varied --step 200"), layouts, whole)
   })

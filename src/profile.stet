@@ -19,6 +19,7 @@ table Problem    | message: LogLine {
   bad_amount     | "a trade's amounts are whole numbers from 0 to 255"
   repeated_paper | "there's already a paper with this name"
   hidden_line    | comments.hidden_line_message
+  joined_comment | "a `#` starts a comment only at the start of a line, or after a space or a tab"
 }
 
 type Percent = Int where 0 <= it <= 400
@@ -111,6 +112,7 @@ fn read_line(line: Str, edit papers: List<Paper>, edit draft: Draft) {
   }
 
   if comments.hides_a_line(line) { fail Problem.hidden_line }
+  if comments.touches_a_word(line) { fail Problem.joined_comment }
 
   (content, _) = line.cut('#')
   words = content.words().list()

@@ -31,7 +31,7 @@ test "a ceiling is an amount, or a percentage that rounds down" {
 }
 
 test "each paper has its own ceiling, or none" (limit: Limit, ceiling: Amount) {
-  profile = parse("paper black {limit}\tblack  {ceiling}# wet\npaper b 612 # black 9\n{trades}")
+  profile = parse("paper black {limit}\tblack  {ceiling} # wet\npaper b 612 # black 9\n{trades}")
   expect profile.papers
     == [Paper { name: "black", limit, ceiling }, Paper { name: "b", limit: 612 }]
 }
