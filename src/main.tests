@@ -1098,3 +1098,17 @@ test "a profile's comment stands apart, but a list's may touch its color" with s
       == CommandResult { stdout: "0,0,0,255\n138,122,121,229\n" }
   })
 }
+
+const cut_short = "the file may be cut short. If it isn't, end this line with LF or CR LF"
+
+test "a profile that's cut short doesn't pass for a whole one" with scenarios {
+  with_tool(() => {
+    write_file("row", "paper matte 240%\ntrade 0 0\ntrade 60 0\ntrade 160 60\ntrade 255 15")
+    expect run_command("limit row --paper matte", input: "255,255,255,0\n")
+      == refused(1, "row: line 5: {cut_short}")
+
+    write_file("comment", "{example_trades}paper matte 240%\n# the glossy pap")
+    expect run_command("changes comment --paper matte --step 255")
+      == refused(1, "comment: line 6: {cut_short}")
+  })
+}
