@@ -1112,3 +1112,18 @@ test "a profile that's cut short doesn't pass for a whole one" with scenarios {
       == refused(1, "comment: line 6: {cut_short}")
   })
 }
+
+test "a profile is refused wherever a line is cut, even inside a character" with scenarios {
+  lines = ["# 90 g/m²", "trade 0 0", "", "trade 255 150", "paper été 240% black 90% # 80#", " "]
+  whole = concat([each("", "\u{feff}"), lines.join("\n") + "\n"]).replace("\n", each("\n", "\r\n"))
+  with_tool(() => {
+    for size in 1..whole.size {
+      kept = whole[..size]
+      if kept.ends_with("\n") or kept == "\u{feff}" { continue }
+
+      write_file("cut", kept)
+      number = kept.count(byte => byte == '\n') + 1
+      expect run_command("limit cut --paper été") == refused(1, "cut: line {number}: {cut_short}")
+    }
+  })
+}

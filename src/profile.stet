@@ -142,6 +142,9 @@ pub fn parse(text: Str) -> Profile {
   spec lines = lines_of(text)
   spec paper_lines = lines.filter(line => is_paper_line(line))
   spec rows = lines.filter_map(line => row_on(line))
+
+  // No line that was cut is ever taken for a whole one.
+  claim if succeeds { text.ends_with("\n") }
   claim if succeeds { result.trades.rows == rows and result.trades.follows(rows) }
   claim if succeeds {
     every slope in 0..=solid {
