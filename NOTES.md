@@ -18,6 +18,7 @@
 12. Black is never raised above the paper's ceiling. A color that comes in at or below the ceiling comes out at or below it.
 13. All three commands give a color the same new result, whether it's in a list or on a page.
 14. A comment in a profile never takes part of a word. A profile in which it would is refused.
+15. A profile that's cut anywhere inside a line is refused.
 
 ## Other rules
 - A grid always includes 255, even if the step doesn't land on it. Its colors come in rising order, with black changing fastest and cyan slowest.
@@ -27,7 +28,7 @@
 - The table gives the most that may be traded, and a color trades only what the paper needs. A whole trade just past the limit would draw a band there.
 - Blank lines and `#` comments in a list of colors are skipped, and aren't copied to the output. There, a `#` may touch the color before it.
 - A line of a profile or a list of colors ends with LF or CR LF. A comment that runs on past a lone CR is refused, since it would hide what looks like the next line.
-- The last line needs no ending, so a file that's cut short inside its last number is read with the smaller number.
+- If a profile's last line has no ending, that's the mistake that's reported for it, whatever else is wrong with the line, even if it isn't UTF-8. Mistakes on earlier lines come first. A profile with only a byte-order mark counts as empty.
 - A bad line in a list of colors stops the run. `limit` and `changes` may have printed earlier colors by then, so check the exit code.
 - A profile has to be UTF-8, even in its comments. Anything else is a mistake in the profile.
 - A paper's name is one word, is matched exactly, and can't be used twice in a profile.
@@ -38,4 +39,3 @@
 - A header's comment has `#` as the very first byte of its line, and may hold any bytes up to the LF. A `#` after a space or a value makes the page bad.
 - A width or a height is plain digits, and may have leading zeros. `4`, `255` and the header's words have to be written just so, in capitals.
 - With `--pages`, `changes` prints nothing until it has read the whole file, so a file that can't be read gets no heading either.
-- A job that's cut off exactly between two pages is read as a shorter job, since PAM has no mark for the end.

@@ -23,6 +23,8 @@ A profile supplies the papers and the trade table, as [examples/inkjet.profile](
 
 `#` starts a comment at the start of a line, or after a space or a tab. Anywhere else outside a comment it's a mistake, so a paper's weight written as `80#` is refused. **But `80 #` does start a comment,** so `paper cover 80 # 240%` has a limit of 80.
 
+The last line has to end with LF or CR LF, even if it's a comment. Otherwise the profile is refused, since it may be cut short.
+
 **A ceiling holds back the black that the trade adds, and doesn't cut black that a color came with.** A color that's already above it keeps its black and gains none, since a cut would thin black text and draw a band at the limit. The old limiter knows nothing of ceilings.
 
 ## Comparing with the old limiter
@@ -69,6 +71,12 @@ A page with any other header, or that's cut short, is bad, and so is anything af
 
 One page is in memory at a time, which is 140 MB for A4 at 600 dpi. With a photograph all over it, such a page takes about 1 second in `limit`, 4 in `changes`, and 2 for each paper in `compare`. `changes` also needs about 70 bytes for each color that it lists, so a page of random noise, with 17 million of them, took 13 seconds and 1.3 GB.
 
+## Cuts that can't be seen
+Check in some other way that a file has arrived whole, since three cuts leave no mark:
+- **In a list's last number.** A list's last line needs no ending, so `0,0,0,255` cut to `0,0,0,25` is read as that color.
+- **Between a profile's lines, or a job's pages.** What's left is read as a shorter profile or job.
+- **Inside a page that another job follows.** The page is then filled from that job, and `limit` writes it.
+
 ## Wrong command lines and exit codes
 In every command, giving `--paper`, `--colors`, `--step` or `--pages` more than once is a wrong command line, even with the same value. So is giving more than one of the last three. `--ramp` can be repeated.
 
@@ -86,6 +94,7 @@ For every color, limit, ceiling and table, the new limiter gives an answer witho
 - Two colors that are at most 1 apart in each ink come out at most 5 apart in each, if the trades that the table allows them differ by at most 1. Each further unit of difference adds at most 2.
 
 For every profile that's accepted:
+- Its last line has its ending.
 - Its papers have the names, limits and ceilings that were written, in order, and a percentage rounds down.
 - Its table follows the straight lines between the rows, to the nearest unit, with halves rounding up.
 - If no pair of rows is steep, no gradient whose inks move in steps of 1 gets a jump above 5, on any paper. If BLACK moves up to N times as far as GRAY between rows, where N is 2, 3 and so on, no jump is above 3 + 2N.

@@ -56,7 +56,7 @@ test "a wrong profile, paper or file is reported" with scenarios {
 
 test "a profile that isn't UTF-8 has a mistake, and didn't fail to be read" with scenarios {
   with_tool(() => {
-    write_file("latin", concat([printer, "# 90 g/m", [u8(0xb2)]]))
+    write_file("latin", concat([printer, "# 90 g/m", [u8(0xb2)], "\n"]))
     expect run_command("limit latin --paper matte") == refused(1, "latin: it isn't UTF-8 text")
   })
 }
@@ -136,7 +136,7 @@ test "no paper or row is lost, however the lines are laid out" (layouts: [Layout
   })
 
   with_tool(() => {
-    write_file("plain", lines.join("\n"))
+    write_file("plain", lines.join("\n") + "\n")
     write_file("varied", varied.join(""))
     whole = run_command("compare plain --step 200").stdout
     expect_whole_or_refused(run_command("compare varied --step 200"), layouts, whole)

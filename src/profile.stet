@@ -20,6 +20,7 @@ table Problem    | message: LogLine {
   repeated_paper | "there's already a paper with this name"
   hidden_line    | comments.hidden_line_message
   joined_comment | "a `#` starts a comment only at the start of a line, or after a space or a tab"
+  cut_short      | "the file may be cut short. If it isn't, end this line with LF or CR LF"
 }
 
 type Percent = Int where 0 <= it <= 400
@@ -158,12 +159,18 @@ pub fn parse(text: Str) -> Profile {
   }
 
   var papers = List<Paper>(), draft = Draft.new()
-  for index, line in lines_of(text) {
+  written = lines_of(text)
+  for index, line in written {
     spec done = lines[..index].filter(each => is_paper_line(each))
 
+    invariant if 0 < index == lines.size { text.ends_with("\n") }
     invariant draft.rows == lines[..index].filter_map(each => row_on(each))
     invariant papers.size == done.size
       and every at, paper in papers { is_paper_on(paper, done[at]) }
+
+    if index == written.size - 1 and not text.ends_with("\n") {
+      fail Mistake { line_number: index + 1, message: Problem.cut_short.message }
+    }
 
     read_line(line, edit papers, edit draft) catch e {
       message = match e {

@@ -8,7 +8,7 @@ fn mistake_in(text: Str) -> (Int?, Text) {
 test "papers and trades are read, among comments and blank lines" {
   profile = parse(
     "\u{feff}# An inkjet\r\npaper plain 240%\r\n\r\ntrade 0 0\r\n"
-      + "\tpaper  film  500 # thin\ntrade 100 0\ntrade 255 155"
+      + "\tpaper  film  500 # thin\ntrade 100 0\ntrade 255 155\n"
   )
   expect profile.papers == [Paper { name: "plain", limit: 612 }, Paper { name: "film", limit: 500 }]
   expect profile.trades.most_traded(100) == 0 and profile.trades.most_traded(130) == 30
@@ -21,7 +21,7 @@ test "a percentage rounds down" {
 
 test "a limit that's out of range or isn't a whole number is refused" {
   limit = each("401%", "1021", "-1", "+5", "2.5", "%", "5%%", "99999999999999999999999")
-  expect mistake_in("{trades}paper plain {limit}")
+  expect mistake_in("{trades}paper plain {limit}\n")
     == (3, "a limit is a whole number from 0 to 1020, or from 0% to 400%")
 }
 
@@ -50,28 +50,38 @@ test "a ceiling that's missing, out of range or followed by more is refused" {
     "9 black 9",
     "99999999999999999999999",
   )
-  expect mistake_in("{trades}paper plain 240% black {ceiling}")
+  expect mistake_in("{trades}paper plain 240% black {ceiling}\n")
     == (3, "`black` takes one ceiling, a whole number from 0 to 255, or from 0% to 100%")
 }
 
 test "only a ceiling may follow a limit" {
   ending = each("90%", "Black 90%", "cyan 90%", "black90%", "90% black")
-  expect mistake_in("{trades}paper plain 240% {ending}")
+  expect mistake_in("{trades}paper plain 240% {ending}\n")
     == (3, "expected `paper NAME LIMIT` or `trade GRAY BLACK`")
 }
 
 test "a mistake is reported with its line" {
-  expect mistake_in("\npaper plain") == (2, "expected `paper NAME LIMIT` or `trade GRAY BLACK`")
-  expect mistake_in("paper a 1\npaper a 2") == (2, "there's already a paper with this name")
-  expect mistake_in("trade 0 0\ntrade 256 0")
+  expect mistake_in("\npaper plain\n") == (2, "expected `paper NAME LIMIT` or `trade GRAY BLACK`")
+  expect mistake_in("paper a 1\npaper a 2\n") == (2, "there's already a paper with this name")
+  expect mistake_in("trade 0 0\ntrade 256 0\n")
     == (2, "a trade's amounts are whole numbers from 0 to 255")
-  expect mistake_in("trade 0 0\ntrade 9 10") == (2, "a trade can't take more gray than there is")
+  expect mistake_in("trade 0 0\ntrade 9 10\n") == (2, "a trade can't take more gray than there is")
 }
 
 test "a profile needs a paper and a whole table" {
   expect mistake_in(trades) == (none, "there's no paper")
-  expect mistake_in("paper a 1\ntrade 0 0") == (none, "the trade table has to end at gray 255")
+  expect mistake_in("paper a 1\ntrade 0 0\n") == (none, "the trade table has to end at gray 255")
 }
+
+test "a last line with no ending comes after earlier mistakes, and before any other" {
+  cut_short = "{Problem.cut_short.message}"
+  expect mistake_in("paper a 1\npaper a 2\ntrade 0")
+    == (2, "there's already a paper with this name")
+  expect mistake_in("paper a 1\n" + each("paper a 2", "trade 0", "paper b 80#", "# a\rb"))
+    == (2, cut_short)
+}
+
+expect mistake_in(each("", "\u{feff}")) == (none, "there's no paper")
 
 test "damage gives a profile or a mistake, and never a panic" (position: u16, new_byte: u8?) {
   var input = concat(["paper a 240% # b\npaper b 612\npaper c 612 black 90%\n", trades])
@@ -81,7 +91,7 @@ test "damage gives a profile or a mistake, and never a panic" (position: u16, ne
 }
 
 test "any limit and row are read as written" (limit: Limit, traded: Amount) {
-  profile = parse("paper a {limit}\ntrade 0 0\npaper A 0\ntrade 255 {traded}")
+  profile = parse("paper a {limit}\ntrade 0 0\npaper A 0\ntrade 255 {traded}\n")
   expect profile.papers == [Paper { name: "a", limit }, Paper { name: "A", limit: 0 }]
   expect profile.trades.most_traded(255) == traded
 }
