@@ -1014,6 +1014,7 @@ test "compare gives a paper's ceiling in its heading, even 255" with scenarios {
 
     Colors sampled: 3
     Over the limit: 2
+    Of those, left above the black ceiling: 0 (old 0)
     Printed differently: 2
     Largest difference in one ink: 139, at 255,239,238,132 (old 174,163,162,90, new 138,122,121,229)
 
@@ -1028,6 +1029,7 @@ test "compare gives a paper's ceiling in its heading, even 255" with scenarios {
 
     Colors sampled: 3
     Over the limit: 2
+    Of those, left above the black ceiling: 0 (old 0)
     Printed differently: 2
     Largest difference in one ink: 165, at 255,239,238,132 (old 174,163,162,90, new 130,114,113,255)
 
@@ -1125,5 +1127,103 @@ test "a profile is refused wherever a line is cut, even inside a character" with
       number = kept.count(byte => byte == '\n') + 1
       expect run_command("limit cut --paper été") == refused(1, "cut: line {number}: {cut_short}")
     }
+  })
+}
+
+const black_ramp = "--ramp 0,0,0,0:0,0,0,255"
+
+test "compare counts black that's left above the ceiling, for a paper that has one" with scenarios {
+  expected = """
+    == matte, limit 612, black 229 ==
+    Largest jump in one ink  old  at  new  at
+    0,0,0,0:0,0,0,255          1  -     1  -
+
+    Colors sampled: 8
+    Over the limit: 6
+    Of those, left above the black ceiling: 4 (old 1)
+    Printed differently: 6
+    Largest difference in one ink: 139, at 255,239,238,132 (old 174,163,162,90, new 138,122,121,229)
+
+    Ink      unlimited    old    new  saved vs unlimited   saved vs old
+    colored      4,272  2,985  2,568       1,704 (39.9%)    417 (14.0%)
+    black        1,866  1,467  1,963         -97 (-5.2%)  -496 (-33.8%)
+    all          6,138  4,452  4,531       1,607 (26.2%)    -79 (-1.8%)
+
+    == glossy, limit 765 ==
+    Largest jump in one ink  old  at  new  at
+    0,0,0,0:0,0,0,255          1  -     1  -
+
+    Colors sampled: 8
+    Over the limit: 4
+    Printed differently: 4
+    Largest difference in one ink: 85, at 255,255,255,229 (old 190,190,190,170, new 170,170,170,255)
+
+    Ink      unlimited    old    new  saved vs unlimited   saved vs old
+    colored      4,272  3,577  3,357         915 (21.4%)     220 (6.2%)
+    black        1,866  1,657  1,942         -76 (-4.1%)  -285 (-17.2%)
+    all          6,138  5,234  5,299         839 (13.7%)    -65 (-1.2%)
+
+    """
+  list = "255,255,255,255\n120,119,119,255\n119,119,119,255\n0,0,0,255\n"
+    + "255,255,255,229\n191,173,166,230\n255,239,238,132\n255,255,255,255\n"
+  with_tool(() => {
+    write_file("two", "paper matte 240% black 90%\npaper glossy 300%\n{example_trades}")
+    write_file("list", list)
+    expect run_command("compare two {black_ramp} --colors list")
+      == CommandResult { stdout: expected }
+  })
+}
+
+test "compare counts black that's left above the ceiling on the default grid" with scenarios {
+  expected = """
+    == matte, limit 612, black 229 ==
+    Largest jump in one ink  old  at  new  at
+    0,0,0,0:0,0,0,255          1  -     1  -
+
+    Colors sampled: 104,976
+    Over the limit: 28,605
+    Of those, left above the black ceiling: 6,559 (old 968)
+    Printed differently: 28,605
+    Largest difference in one ink: 158, at 255,255,255,105 (old 174,174,174,71, new 127,127,127,229)
+
+    Ink       unlimited         old         new  saved vs unlimited        saved vs old
+    colored  40,153,320  37,867,209  37,122,948    3,030,372 (7.5%)      744,261 (2.0%)
+    black    13,384,440  12,622,403  13,847,700    -463,260 (-3.5%)  -1,225,297 (-9.7%)
+    all      53,537,760  50,489,612  50,970,648    2,567,112 (4.8%)    -481,036 (-1.0%)
+
+    """
+  with_tool(() => {
+    write_file("matte", "paper matte 240% black 90%\n{example_trades}")
+    expect run_command("compare matte {black_ramp}") == CommandResult { stdout: expected }
+  })
+}
+
+test "compare counts each pixel whose black is left above the ceiling" with scenarios {
+  expected = """
+    == thin, limit 300, black 95 ==
+    Largest jump in one ink  old  at  new  at
+    0,0,0,0:0,0,0,255          1  -     1  -
+    page 1                     0  -     0  -
+    page 2                     1  -     1  -
+
+    Colors sampled: 7
+    Over the limit: 6
+    Of those, left above the black ceiling: 4 (old 1)
+    Printed differently: 6
+    Largest difference in one ink: 53, at 127,127,127,127 (old 74,74,74,74, new 57,57,57,127)
+
+    Ink      unlimited    old    new  saved vs unlimited   saved vs old
+    colored      1,965  1,308  1,128         837 (42.6%)    180 (13.8%)
+    black          784    585    792          -8 (-1.0%)  -207 (-35.4%)
+    all          2,749  1,893  1,920         829 (30.2%)    -27 (-1.4%)
+
+    """
+  full = "\u{7f}"
+  job = page(2, 2, "{full.repeat(4)}<<<}\u{0}\u{0}\u{0}{full.repeat(5)}")
+    + page(3, 1, "WWWW{full.repeat(3)}_{full.repeat(3)}`")
+  with_tool(() => {
+    write_file("thin", "paper thin 300 black 95\n{example_trades}")
+    expect run_command("compare thin {black_ramp} --pages -", input: job)
+      == CommandResult { stdout: expected }
   })
 }
