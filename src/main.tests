@@ -1227,3 +1227,38 @@ test "compare counts each pixel whose black is left above the ceiling" with scen
       == CommandResult { stdout: expected }
   })
 }
+
+// The lines from "Over the limit" up to "Printed differently", for `profile_for(paper, 200)`.
+fn over_limit_lines(colors: [Color], paper: Paper) -> Text {
+  trades = table_of([(0, 0), (255, 200)])
+  over = colors.filter(each => each.cyan + each.magenta + each.yellow + each.black > paper.limit)
+  first = "\nOver the limit: {over.size}\n"
+  ceiling = paper.ceiling else return first
+  by_new = over.count(color => limiter.limit_color(color, paper, trades).black > ceiling)
+  by_old = over.count(color => old_model(color, paper.limit).black > ceiling)
+  "{first}Of those, left above the black ceiling: {by_new} (old {by_old})\n"
+}
+
+test "no black above a ceiling goes uncounted" (sketches: [Sketch; 3], drawn: Paper)
+    with scenarios {
+  pictures = sketches.map(sketch => sketch.picture())
+  pixels = pictures.flat_map(picture => picture.colors)
+
+  // The last two ceilings are ones that a result lands on.
+  ceiling =
+    each(drawn.ceiling, some(pixels[0].black), some(old_model(pixels[0], drawn.limit).black))
+  paper = Paper { ..drawn, ceiling }
+  with_job(pam_of(pictures), () => {
+    write_file("any", profile_for(paper, 200))
+    write_file("list", pixels.map(color => "{color}\n").join(""))
+    for (options, colors) in [
+      ("--colors list", pixels),
+      ("--pages job.pam", pixels),
+      ("--step 200", grid_of([0, 200, 255])),
+    ] {
+      printed = run_command("compare any --ramp 0,0,0,0:0,0,0,1 {options}").stdout
+      (_, some(own)) = printed.cut_text("== a, ") else panic("the paper has no report")
+      expect own.contains("{over_limit_lines(colors, paper)}Printed differently: ")
+    }
+  })
+}
