@@ -1,7 +1,7 @@
 # Notes
 
 ## Open questions
-- Should a ceiling cut black that a color already has? The ticket for ceilings says that a color over the limit comes out with no more black than the ceiling. For a color that comes in with more, that breaks rules 5, 6 and 9, which the ticket doesn't name. With `240% black 90%`, `119,119,119,255` is within the limit and keeps its 255, so cutting its neighbor `120,119,119,255` to 229 would draw a band of 26, with no warning. So the rules are kept: such a color keeps its black and gains none, and may still smear. To hold that black back too, rule 5 has to give way, and either rule 2, or rules 6 and 9, or else black has to ease down to the ceiling past the limit.
+None.
 
 ## Rules that must always hold
 1. The four inks never add up to more than the paper's limit.
@@ -15,10 +15,11 @@
 9. If `compare` gives no warning, no gradient whose inks move in steps of 1 jumps by more than 5 under the new limiter, on any of the profile's papers.
 10. `limit --pages` writes only whole pages, in order and at their own sizes, and each pixel is exactly what its color gets in a list.
 11. Every pixel of every page is counted once, so the `pixels` column of `changes` adds up to "Printed differently" in `compare`.
-12. Black is never raised above the paper's ceiling. A color that comes in at or below the ceiling comes out at or below it.
+12. Black is never raised above the paper's ceiling. A color that comes in at or below the ceiling comes out at or below it, and one that comes in above it keeps its black, as rule 5 says.
 13. All three commands give a color the same new result, whether it's in a list or on a page.
 14. A comment in a profile never takes part of a word. A profile in which it would is refused.
 15. A profile that's cut anywhere inside a line is refused.
+16. For a paper that has a ceiling, `compare` counts exactly the samples that were over the limit and come out with more black than the ceiling, under each limiter.
 
 ## Other rules
 - A grid always includes 255, even if the step doesn't land on it. Its colors come in rising order, with black changing fastest and cyan slowest.

@@ -34,7 +34,12 @@ The last line has to end with LF or CR LF, even if it's a comment. Otherwise the
 
 `compare` reports, for each paper, both limiters' largest jumps on seven standard ramps or on yours, how many sampled colors would print differently, and the ink that the new limiter saves. A negative saving means more ink. A paper's heading gives its limit, and its ceiling if it has one. With the example's matte paper, the largest jump falls from 12 to 3, and colored ink by 2.3%. Total ink rises by 1.0%, because the old limiter cuts well below the limit and thins black. [examples/inkjet.report](examples/inkjet.report) is the whole report.
 
-Jumps are only measured on those ramps, and a steep table can draw bands elsewhere. Two neighboring rows are steep if BLACK rises or falls between them by more than GRAY rises. `compare` still succeeds, but begins its output with a line for each such pair:
+For a paper that has a ceiling, one more line counts the samples that were over the limit and come out with more black than the ceiling, under the new limiter and then the old. Those may still smear. With `paper matte 240% black 90%` and the example's table, the default grid gives:
+
+    Over the limit: 28,605
+    Of those, left above the black ceiling: 6,559 (old 968)
+
+Jumps are only measured on the ramps, and a steep table can draw bands elsewhere. Two neighboring rows are steep if BLACK rises or falls between them by more than GRAY rises. `compare` still succeeds, but begins its output with a line for each such pair:
 
     Warning: the trade table is steep from gray 99 to 100, so gradients may have bands that this report doesn't show.
 
@@ -108,12 +113,12 @@ For ramps, grids and lists, whatever the old limiter answers:
 - A run that succeeds on a grid has sampled every combination of the amounts that `--step` asks for, once, and no other color.
 - A run of `changes` or `compare` that succeeds has sampled at least one color, or read at least one page.
 - Each color that's compared is set beside its own old and new results, and is picked as a change exactly when they differ.
-- For the colors that it's given, `compare` gets its counts and its totals of colored and black ink exactly right, and picks the first of the largest differences.
+- For the colors that it's given, `compare` gets its counts and its totals of colored and black ink exactly right, and picks the first of the largest differences. That includes both counts of black that's left above a ceiling.
 
 For pages, whatever the old limiter answers:
 - Limiting a page keeps its size, and gives each pixel the new limiter's result for its color.
 - A run of `changes` or `compare` that succeeds has read pages until it found no more, and has taken in every pixel once. `compare` does so for each paper.
-- Given each pixel's old and new results, both commands count exactly the pixels where they differ, and `changes` counts them under the right colors. That they're given the right results is only tested, apart from the new results in `compare`.
+- Given each pixel's old and new results, both commands count exactly the pixels where they differ, and `changes` counts them under the right colors. `compare` also counts exactly those that are left above a ceiling. That they're given the right results is only tested, apart from the new results in `compare`.
 - For each limiter, the jump that's picked for a page is the largest between neighbors that were at most 1 apart, and is placed at the first pixel that has it. If no pair of rows is steep, the new limiter's is at most 5.
 
 ## What's only tested

@@ -72,7 +72,7 @@ pub fn tally_page(
     invariant jumps.by_new.is_largest(compared_rows(), :new_limiter)
 
     row = samples.outcomes(page.row(y), paper, trades)
-    tally.add_outcomes(row, paper.limit)
+    tally.add_outcomes(row, paper)
     jumps.add_row(number, y, row, above)
     above = row
   }

@@ -33,7 +33,7 @@ pub proof fn no_warning_means_no_band(a: Color, b: Color, paper: Paper, trades: 
 pub fn comparison(paper: Paper, ramps: [(Text, Jumps)], pages: [PageJumps], tally: Tally) -> Text {
   ceiling = paper.ceiling.map(amount => ", black {amount}") else ""
   heading = "== {paper.name}, limit {paper.limit}{ceiling} =="
-  [heading, jump_table(ramps, pages), sample_summary(tally), ink_table(tally)].join("\n")
+  [heading, jump_table(ramps, pages), sample_summary(paper, tally), ink_table(tally)].join("\n")
 }
 
 // A jump is between colors that were up to 1 apart, so only a larger one has a place worth naming.
@@ -55,9 +55,14 @@ fn jump_table(ramps: [(Text, Jumps)], pages: [PageJumps]) -> Text {
   unicode.format_table(rows, [:left, :right, :left, :right, :left])
 }
 
-fn sample_summary(tally: Tally) -> Text {
+fn sample_summary(paper: Paper, tally: Tally) -> Text {
   var summary = "Colors sampled: {tally.sampled.with_commas()}\n"
   summary += "Over the limit: {tally.over_limit.with_commas()}\n"
+  if paper.ceiling is not none {
+    summary += "Of those, left above the black ceiling: {tally.new_above_ceiling.with_commas()}"
+    summary += " (old {tally.old_above_ceiling.with_commas()})\n"
+  }
+
   summary += "Printed differently: {tally.changed.with_commas()}\n"
   if tally.most_changed is some(most) {
     summary += "Largest difference in one ink: {most.difference()}, at {most.color}"

@@ -1,3 +1,4 @@
+import ./helpers { paper_of }
 import ./inks { cmyk }
 import ./ramps { Jump }
 import ./samples { InkUse }
@@ -40,12 +41,16 @@ test "any jumps can be read back from the report" (found: List<Jumps>) {
 test "each count is shown beside its own name" {
   most = Outcome { color: cmyk(9, 9, 9, 9), by_old: cmyk(1, 2, 3, 4), by_new: cmyk(1, 2, 8, 5) }
   tally = Tally { sampled: 4_294_967_296, over_limit: 2000, changed: 1999, most_changed: most }
-  expect sample_summary(tally).lines() == [
+  expect sample_summary(paper_of(612), tally).lines() == [
     "Colors sampled: 4,294,967,296",
     "Over the limit: 2,000",
     "Printed differently: 1,999",
     "Largest difference in one ink: 5, at 9,9,9,9 (old 1,2,3,4, new 1,2,8,5)",
   ]
+
+  above = Tally { ..tally, old_above_ceiling: 1001, new_above_ceiling: 1002 }
+  expect sample_summary(paper_of(612, 229), above).lines()[2]
+    == "Of those, left above the black ceiling: 1,002 (old 1,001)"
 }
 
 test "black that's added where there was none is a negative saving, with no percentage" {

@@ -2,7 +2,7 @@
 part grid_proof
 
 import ./batches { Batch, handed_over }
-import ./inks { Amount, Color, Limit, cmyk, distance, solid }
+import ./inks { Amount, Color, cmyk, distance, solid }
 import ./limiter
 import ./old_limiter
 import ./profile { Paper }
@@ -105,6 +105,8 @@ pub fn InkUse.total(self) -> Int { @colored + @black }
 pub data Tally {
   sampled: Int = 0,
   over_limit: Int = 0,
+  old_above_ceiling: Int = 0,  // of those over the limit
+  new_above_ceiling: Int = 0,  // likewise
   changed: Int = 0,
   most_changed: Outcome? = none,  // the first, if several tie
   unlimited: InkUse = InkUse {},
@@ -114,6 +116,14 @@ pub data Tally {
 }
 
 spec fn colored_ink(color: Color) -> Int { color.cyan + color.magenta + color.yellow }
+
+spec fn is_over_limit(color: Color, paper: Paper) -> Bool {
+  colored_ink(color) + color.black > paper.limit
+}
+
+spec fn is_left_above_ceiling(color: Color, printed: Color, paper: Paper) -> Bool {
+  is_over_limit(color, paper) and paper.ceiling is some(ceiling) and printed.black > ceiling
+}
 
 spec fn gap(outcome: Outcome) -> Int { distance(outcome.by_old, outcome.by_new) }
 
@@ -125,9 +135,13 @@ spec fn is_most_changed(most: Outcome?, compared: [Outcome]) -> Bool {
 }
 
 // Whether every figure is right for the outcomes that the tally has been given.
-spec fn Tally.adds_up(self, limit: Limit) -> Bool {
+spec fn Tally.adds_up(self, paper: Paper) -> Bool {
   @sampled == @compared.size
-    and @over_limit == @compared.count(each => colored_ink(each.color) + each.color.black > limit)
+    and @over_limit == @compared.count(each => is_over_limit(each.color, paper))
+    and @old_above_ceiling
+      == @compared.count(each => is_left_above_ceiling(each.color, each.by_old, paper))
+    and @new_above_ceiling
+      == @compared.count(each => is_left_above_ceiling(each.color, each.by_new, paper))
     and @changed == @compared.count(each => each.by_old != each.by_new)
     and is_most_changed(@most_changed, @compared)
     and @unlimited.colored == @compared.sum(each => colored_ink(each.color))
@@ -142,17 +156,23 @@ pub spec fn Tally.colors(self) -> [Color] { @compared.map(outcome => outcome.col
 
 // Whether it adds up, and its new results are the new limiter's for this paper and table.
 pub spec fn Tally.is_right(self, paper: Paper, trades: TradeTable) -> Bool {
-  @adds_up(paper.limit) and every outcome in @compared {
+  @adds_up(paper) and every outcome in @compared {
     outcome.by_new == limiter.limit_color(outcome.color, paper, trades)
   }
 }
 
-fn Tally.add(edit self, outcome: Outcome, limit: Limit) {
+fn Tally.add(edit self, outcome: Outcome, paper: Paper) {
   claim @compared == old @compared + [outcome]
-  claim if (old self).adds_up(limit) { @adds_up(limit) }
+  claim if (old self).adds_up(paper) { @adds_up(paper) }
 
   @sampled += 1
-  if outcome.color.total() > limit { @over_limit += 1 }
+  if outcome.color.total() > paper.limit {
+    @over_limit += 1
+    if paper.ceiling is some(ceiling) {
+      if outcome.by_old.black > ceiling { @old_above_ceiling += 1 }
+      if outcome.by_new.black > ceiling { @new_above_ceiling += 1 }
+    }
+  }
 
   difference = outcome.difference()
   if difference > 0 { @changed += 1 }
@@ -164,11 +184,11 @@ fn Tally.add(edit self, outcome: Outcome, limit: Limit) {
   @compared = proof_only(@compared + [outcome])
 }
 
-pub fn Tally.add_outcomes(edit self, batch: [Outcome], limit: Limit) {
+pub fn Tally.add_outcomes(edit self, batch: [Outcome], paper: Paper) {
   claim @compared == old @compared + batch
-  claim if (old self).adds_up(limit) { @adds_up(limit) }
+  claim if (old self).adds_up(paper) { @adds_up(paper) }
 
-  for outcome in batch { @add(outcome, limit) }
+  for outcome in batch { @add(outcome, paper) }
 }
 
 pub fn Tally.add_all(edit self, colors: [Color], paper: Paper, trades: TradeTable) {
@@ -179,5 +199,5 @@ pub fn Tally.add_all(edit self, colors: [Color], paper: Paper, trades: TradeTabl
   claim @colors() == (old self).colors() + colors
   claim if (old self).is_right(paper, trades) { @is_right(paper, trades) }
 
-  @add_outcomes(outcomes(colors, paper, trades), paper.limit)
+  @add_outcomes(outcomes(colors, paper, trades), paper)
 }

@@ -14,10 +14,22 @@ test "the grid has each combination once" {
 }
 
 // A tally has no `==`, since it has a field that only proofs use.
-fn figures(tally: Tally) -> (Int, Int, Int, Outcome?, InkUse, InkUse, InkUse) {
-  Tally { sampled, over_limit, changed, most_changed, unlimited, by_old, by_new, compared: _ } =
-    tally
-  (sampled, over_limit, changed, most_changed, unlimited, by_old, by_new)
+fn figures(tally: Tally) -> (List<Int>, Outcome?, InkUse, InkUse, InkUse) {
+  Tally {
+    sampled,
+    over_limit,
+    old_above_ceiling,
+    new_above_ceiling,
+    changed,
+    most_changed,
+    unlimited,
+    by_old,
+    by_new,
+    compared: _,
+  } = tally
+
+  counts: List<Int> = [sampled, over_limit, old_above_ceiling, new_above_ceiling, changed]
+  (counts, most_changed, unlimited, by_old, by_new)
 }
 
 test "a tally counts the colors and their ink" {
@@ -57,11 +69,11 @@ test "of differences that tie, the first is kept, in one batch or across two" {
   expect tally.most_changed?.color == tied[0]
 }
 
-test "batches don't affect a tally" (first: List<Color>, second: List<Color>, limit: Limit) {
+test "batches don't affect a tally" (first: List<Color>, second: List<Color>, paper: Paper) {
   trades = table_of([(0, 0), (255, 200)])
   var whole = Tally {}, in_parts = Tally {}
-  whole.add_all(first + second, paper_of(limit), trades)
-  in_parts.add_all(first, paper_of(limit), trades)
-  in_parts.add_all(second, paper_of(limit), trades)
+  whole.add_all(first + second, paper, trades)
+  in_parts.add_all(first, paper, trades)
+  in_parts.add_all(second, paper, trades)
   expect figures(whole) == figures(in_parts)
 }
