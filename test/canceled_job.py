@@ -1,8 +1,13 @@
 #!/usr/bin/env python3
 # Cancels `limit --pages` with real signals. A simulated machine has no reader that's slow.
+import itertools
 import os
+import random
+import select
 import signal
+import socket
 import subprocess
+import time
 from signal import SIGINT, SIGTERM
 
 with open("printer", "w") as profile:
@@ -47,5 +52,87 @@ def an_a4_page_is_finished(kind):
     expect_end_by(kind, run)
 
 
+def read_waiting(reader):
+    printed = bytearray()
+    while select.select([reader], [], [], 0)[0] and (more := os.read(reader, 1 << 20)):
+        printed += more
+    return bytes(printed)
+
+
+# Returns the descriptors that a pipe, a socket or a file is read from and written to.
+def open_output(way):
+    if way == "pipe":
+        return os.pipe()
+    if way == "socket":
+        return [end.detach() for end in socket.socketpair()]
+    writer = os.open("out.pam", os.O_WRONLY | os.O_CREAT | os.O_TRUNC)
+    return os.open("out.pam", os.O_RDONLY), writer
+
+
+def only_whole_pages_come_out(kind, way, seed):
+    draw = random.Random(seed)
+    side, count = draw.choice([(3, 5000), (60, 500), (700, 8)])
+    pages = write_job([(draw.randint(1, side), draw.randint(1, side)) for _ in range(count)])
+    ends = [0, *itertools.accumulate(map(len, pages))]
+    reader, writer = open_output(way)
+
+    # The input stays open after the job, so the run can't end before its signal.
+    with subprocess.Popen(["cat", "job.pam", "-"], stdin=subprocess.PIPE, stdout=subprocess.PIPE) as cat:
+        run = start("-", writer, stdin=cat.stdout, start_new_session=True)
+        os.close(writer)
+        printed, wanted = b"", draw.randrange(ends[-1])
+        while len(printed) < wanted and run.poll() is None:
+            printed += os.read(reader, wanted - len(printed))
+
+        # It's paused for the signal, to learn how far it had got. As with Ctrl-C, the C code's
+        # process gets the signal too.
+        run.send_signal(signal.SIGSTOP)
+        os.waitpid(run.pid, os.WUNTRACED)
+        printed += read_waiting(reader)
+        at_signal = len(printed)
+        os.killpg(run.pid, kind)
+        run.send_signal(signal.SIGCONT)
+        deadline = time.monotonic() + 10
+        while run.poll() is None and time.monotonic() < deadline:
+            printed += read_waiting(reader)
+        expect_end_by(kind, run, 0)
+
+    printed += read_waiting(reader)
+    os.close(reader)
+    case = f"{kind!r}, {way}, seed {seed}: it had written {at_signal} bytes, and then {len(printed)}"
+    assert len(printed) in ends and printed == b"".join(pages)[: len(printed)], case
+
+    # A signal that comes exactly between pages may just miss the start of the next.
+    assert not any(at_signal < end < len(printed) for end in ends), case
+
+
+def it_stops_while_it_waits_for_input(kind, kept):
+    run = start("-", stdin=subprocess.PIPE)
+    run.stdin.write(page(1, 1, b"ddd(") + page(2, 2, b"ddd(")[:kept])
+    run.stdin.flush()
+    first = page(1, 1, b"PPP<")
+    assert run.stdout.read(len(first)) == first
+    run.send_signal(kind)
+    expect_end_by(kind, run)
+    assert run.stdout.read() == b""
+
+
+def it_stops_while_it_waits_to_begin_a_page(kind):
+    write_job([(2, 2)])
+    reader, writer = os.pipe()
+    while select.select([], [writer], [], 0)[1]:
+        os.write(writer, bytes(select.PIPE_BUF))
+    run = start(stdout=writer)
+    time.sleep(0.5)
+    run.send_signal(kind)
+    expect_end_by(kind, run)
+    assert not any(read_waiting(reader))
+
+
 for kind in (SIGTERM, SIGINT):
     an_a4_page_is_finished(kind)
+    it_stops_while_it_waits_to_begin_a_page(kind)
+    for kept in (0, 10, -1):
+        it_stops_while_it_waits_for_input(kind, kept)
+    for way, seed in itertools.product(("pipe", "socket", "file"), range(20)):
+        only_whole_pages_come_out(kind, way, seed)
