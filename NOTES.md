@@ -13,7 +13,7 @@ None.
 7. The comparison tells the truth: it lists every sampled color that would print differently, and no other.
 8. When `changes` or `compare` succeeds, it has compared at least one color, and has ignored no list or file of pages that was named.
 9. If `compare` gives no warning, no gradient whose inks move in steps of 1 jumps by more than 5 under the new limiter, on any of the profile's papers.
-10. `limit --pages` writes only whole pages, in order and at their own sizes, and each pixel is exactly what its color gets in a list.
+10. `limit --pages` writes only whole pages, in order and at their own sizes, and each pixel is exactly what its color gets in a list. That holds when SIGTERM or SIGINT cancels it too, up to a second signal or 30 seconds.
 11. Every pixel of every page is counted once, so the `pixels` column of `changes` adds up to "Printed differently" in `compare`.
 12. Black is never raised above the paper's ceiling. A color that comes in at or below the ceiling comes out at or below it, and one that comes in above it keeps its black, as rule 5 says.
 13. All three commands give a color the same new result, whether it's in a list or on a page.
@@ -40,3 +40,4 @@ None.
 - A header's comment has `#` as the very first byte of its line, and may hold any bytes up to the LF. A `#` after a space or a value makes the page bad.
 - A width or a height is plain digits, and may have leading zeros. `4`, `255` and the header's words have to be written just so, in capitals.
 - With `--pages`, `changes` prints nothing until it has read the whole file, so a file that can't be read gets no heading either.
+- A page has begun once its first byte is written. So a canceled `limit --pages` stops at once if a full pipe has taken none of the next page.

@@ -74,6 +74,8 @@ The five in the middle may come in any order. After `P7`, extra spaces, blank li
 
 A page with any other header, or that's cut short, is bad, and so is anything after a page that isn't another page. The run names the file and the page, and exits with 1. `changes` and `compare` then print nothing, and `limit` has written only the pages before it. An empty file is like a list with no colors.
 
+**Canceling.** At SIGTERM or SIGINT (Ctrl-C), `limit --pages` finishes the page that it has begun to write, begins no other, and ends by that signal. If it isn't writing a page, it stops at once. It gives up on the page, and leaves part of it, 30 seconds after the signal, with a message, or at a further SIGINT that comes at least 0.2 seconds after it. A further SIGTERM doesn't hurry it. Other signals, and all other runs, stop at once.
+
 One page is in memory at a time, which is 140 MB for A4 at 600 dpi. With a photograph all over it, such a page takes about 1 second in `limit`, 4 in `changes`, and 2 for each paper in `compare`. `changes` also needs about 70 bytes for each color that it lists, so a page of random noise, with 17 million of them, took 13 seconds and 1.3 GB.
 
 ## Cuts that can't be seen
@@ -124,7 +126,7 @@ For pages, whatever the old limiter answers:
 ## What's only tested
 - **Reading.** That's the command line, including the refusal of a repeated option, lists of colors, PAM files and what makes a page bad, splitting a profile into lines, and that a valid profile is accepted.
 - **The joins between the proved steps.** These pass the profile to a command, a list's colors on to be sampled, the samples on to be compared and counted, and each paper and ramp to its report. Which papers and ramps `compare` picks is only tested too. All that `changes` prints is tested against a model.
-- **The rest of the work on pages.** That's `limit` writing each page whole and in order, the pages' numbers, which row gets which page's jumps, the order, first places and old and new results in the list of changes, and that `changes` and `compare` print the same total. All three commands are tested against models on generated pages and papers, which is what checks that they give a color the same result. The built program is tested on A4 pages and on the largest page.
+- **The rest of the work on pages.** That's `limit` writing each page whole and in order, the pages' numbers, which row gets which page's jumps, the order, first places and old and new results in the list of changes, and that `changes` and `compare` print the same total. All three commands are tested against models on generated pages and papers, which is what checks that they give a color the same result. The built program is tested on A4 pages and on the largest page, and is canceled by real signals, in a script that needs Python 3.
 - **All printing,** including the report's sums for all inks and its savings. Of a saving, it's proved only that a ratio is rounded to the nearest tenth of a percent, with a half going up. Its sign and digits are tested. That `compare` prints its warnings, and which pairs they name, is tested on generated tables.
 - **The standard ramps and the example.** The tests check examples/inkjet.report, and the `limit` example and the figures for matte paper above.
 - **The limiter's exact amounts,** including how much gray is dropped once black is at the ceiling, against a slow model.

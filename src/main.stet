@@ -1,6 +1,9 @@
 // inklimit: reads the command line and the files, and prints the results.
 import cli
 import io
+import sockets
+import tasks
+import unix
 import ./batches { Batch }
 import ./comments
 import ./inks { Color }
@@ -16,6 +19,7 @@ import ./samples { Step, Tally }
 import ./trade_table { TradeTable }
 
 const default_step = 15
+const time_to_finish_page = 30s  // after a signal
 
 // Limits the total ink in CMYK colors, and compares the results with the driver's old limiter.
 type Command =
@@ -184,16 +188,38 @@ fn Job.fail_if_empty(self) {
   if @pages_read == 0 { fail Failure.no_colors("{@name}: there are no colors in it") }
 }
 
+// A cancel only stops this before the page's first byte.
+fn write_whole_page(page: Page) {
+  header = pam.header(page)
+  io.write_stdout(header.bytes[..1])
+  tasks.uncanceled(forever, () => {
+    io.write_stdout(header.bytes[1..])
+    io.write_stdout(page.bytes)
+  })
+}
+
+// Returns the signal that the run has to end by, if any. Signals are caught only here, so at any
+// other time they end the run at once.
+fn print_page(page: Page) -> unix.SignalKind? {
+  (is_closed, received) = sockets.until_signal([:int, :term], time_to_finish_page, () => {
+    write_whole_page(page) catch e {
+      if e.reason is :closed { return true }
+      if e.reason is not :canceled { fail e }
+    }
+
+    false
+  })
+
+  if received is none and is_closed { :pipe } else { received }
+}
+
 fn limit_pages(file: cli.FileOrDash, paper: Paper, trades: TradeTable) {
   var job = Job.open(file)
-  io.with_stdout(
-    add => loop {
-      var page = job.next_page() else break
-      page.limit(paper, trades)
-      add(pam.header(page))
-      add(page.bytes)
-    }
-  )
+  loop {
+    var page = job.next_page() else break
+    page.limit(paper, trades)
+    if print_page(page) is some(signal) { return Signals.exit_with_signal(signal) }
+  }
 }
 
 fn limit_colors(printer: Profile, options: LimitOptions) {

@@ -695,6 +695,14 @@ test "limit passes each page on before the next one has come" with scenarios {
   })
 }
 
+test "a reader of pages that goes away ends the tool with 141" with scenarios {
+  with_job(page(1, 1, "ddd("), () => {
+    process = start_command(limit_job)
+    process.close_output()
+    expect process.wait_for_exit(1m) == 141 and process.stderr() == ""
+  })
+}
+
 test "an empty file of pages is like a list with no colors" with scenarios {
   with_job("", () => {
     expect run_command(limit_job) == CommandResult {}

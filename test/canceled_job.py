@@ -34,12 +34,12 @@ def start(pages="job.pam", stdout=subprocess.PIPE, **options):
     return subprocess.Popen(command, stdout=stdout, stderr=subprocess.PIPE, **options)
 
 
-def expect_end_by(kind, run, seconds=10):
+def expect_end_by(kind, run, seconds=10, message=b""):
     try:
         assert run.wait(seconds) == -kind, f"it ended with {run.returncode}, and not by {kind!r}"
     finally:
         run.kill()
-    assert run.stderr.read() == b""
+    assert run.stderr.readline() == message
 
 
 def an_a4_page_is_finished(kind):
@@ -129,6 +129,35 @@ def it_stops_while_it_waits_to_begin_a_page(kind):
     assert not any(read_waiting(reader))
 
 
+# Returns a run that has been signaled partway through a page, which is too large for its pipe.
+def canceled_in_a_page(kind):
+    run = start(bufsize=0)
+    assert run.stdout.read(1) == b"P"
+    run.send_signal(kind)
+    return run
+
+
+def a_page_has_30_seconds_or_until_a_second_sigint():
+    first, _ = write_job([(2000, 2000), (2, 2)])
+    began = time.monotonic()
+    stuck, slow, abandoned, impatient = map(canceled_in_a_page, (SIGTERM, SIGTERM, SIGINT, SIGINT))
+    abandoned.stdout.close()
+    expect_end_by(SIGINT, abandoned)
+
+    time.sleep(1)
+    assert impatient.poll() is None
+    impatient.send_signal(SIGINT)
+    expect_end_by(SIGINT, impatient)
+
+    time.sleep(10)
+    assert slow.stdout.read() == first[1:]
+    expect_end_by(SIGTERM, slow)
+
+    expect_end_by(SIGTERM, stuck, 30, b"stopped: the grace period after a signal ran out\n")
+    assert time.monotonic() - began >= 30
+
+
+a_page_has_30_seconds_or_until_a_second_sigint()
 for kind in (SIGTERM, SIGINT):
     an_a4_page_is_finished(kind)
     it_stops_while_it_waits_to_begin_a_page(kind)
