@@ -1270,3 +1270,19 @@ test "no black above a ceiling goes uncounted" (sketches: [Sketch; 3], drawn: Pa
     }
   })
 }
+
+test "the help says once that `--pages -` is standard input" with scenarios {
+  with_tool(() => {
+    expect plain_lines(run_command("limit --help").stdout)
+      .has("--pages FILE limit these CMYK pages in PAM format instead (- is standard input)")
+  })
+}
+
+test "the message for an unknown line gives the form with a ceiling" with scenarios {
+  with_tool(() => {
+    write_file("odd", "paper matte 240% ceiling 90%\n{example_trades}")
+    result = run_command("limit odd --paper matte", input: "0,0,0,255\n")
+    expect result.exit_code == 1 and result.stdout == ""
+    expect result.stderr.contains("paper NAME LIMIT black CEILING")
+  })
+}
