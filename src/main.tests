@@ -1286,3 +1286,29 @@ test "the message for an unknown line gives the form with a ceiling" with scenar
     expect result.stderr.contains("paper NAME LIMIT black CEILING")
   })
 }
+
+test "no help offers standard output, or says twice what `-` is" with scenarios {
+  command = each("limit", "compare", "changes")
+  request = each("{command} --help", "{command} -h", "help {command}")
+  with_tool(() => {
+    result = run_command(request)
+    expect result.exit_code == 0 and result.stderr == "" and not result.stdout.contains("output")
+    expect result.stdout.lines()
+        .filter(line => line.contains("--pages"))
+        .map(line => line.count("standard input"))
+      == [1]
+  })
+}
+
+test "the message for an unknown line gives every form that README.md does" with scenarios {
+  (_, some(from_heading)) =
+    readme.utf8_lossy().cut_text("## The profile\n") else panic("no section")
+  section = from_heading.cut_text("\n## ").0
+  forms = section.lines().filter_map(line => line.strip_prefix("- `")).map(item => item.cut('`').0)
+  with_tool(() => {
+    write_file("odd", "ink\n")
+    message = run_command("compare odd").stderr
+    expect message.count("`") == 2 * forms.size
+    for form in forms { expect message.contains("`{form}`") }
+  })
+}
