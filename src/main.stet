@@ -374,8 +374,21 @@ fn run(command: Command) {
   }
 }
 
+// std/cli adds a note on `-` to every FileOrDash, but here it's never standard output.
+fn print_help(lines: [LogLine]) {
+  for line in lines {
+    Console.print(line.replace(" (- for standard input or output)", ""))
+  }
+}
+
 fn main() -> u8 {
-  command = cli.read<Command>("inklimit", reject_repeats: true) catch e { return cli.report(e) }
+  command = cli.read<Command>("inklimit", reject_repeats: true, prints_help: false) catch e {
+    if e.reason is not :help { return cli.report(e) }
+
+    print_help(e.help)
+    return 0
+  }
+
   run(command) catch e {
     return match e {
       Failure(:bad_file(message) | :no_colors(message)) => io.report(1, "inklimit: {message}")

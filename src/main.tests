@@ -45,8 +45,9 @@ test "a wrong profile, paper or file is reported" with scenarios {
     write_file("short", "paper a 1\ntrade 0 0\n")
     expect run_command("limit short --paper a")
       == refused(1, "short: the trade table has to end at gray 255")
+    forms = "`paper NAME LIMIT`, `paper NAME LIMIT black CEILING` or `trade GRAY BLACK`"
     expect run_command("limit swatches --paper a")
-      == refused(1, "swatches: line 2: expected `paper NAME LIMIT` or `trade GRAY BLACK`")
+      == refused(1, "swatches: line 2: expected {forms}")
     expect run_command("limit printer --paper silk")
       == refused(2, "there's no paper named silk, only \"plain, matte\"")
     expect run_command("limit x --paper plain") == refused(2, "\"x\": no such file or folder")

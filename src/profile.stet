@@ -13,7 +13,7 @@ pub data Profile { papers: List<Paper>, trades: TradeTable }
 pub data Mistake { line_number: Int?, message: LogLine }
 
 table Problem    | message: LogLine {
-  unknown_line   | "expected `paper NAME LIMIT` or `trade GRAY BLACK`"
+  unknown_line   | "expected `paper NAME LIMIT`, `paper NAME LIMIT black CEILING` or `trade GRAY BLACK`"
   bad_limit      | "a limit is a whole number from 0 to 1020, or from 0% to 400%"
   bad_ceiling    | "`black` takes one ceiling, a whole number from 0 to 255, or from 0% to 100%"
   bad_amount     | "a trade's amounts are whole numbers from 0 to 255"

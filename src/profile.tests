@@ -1,5 +1,8 @@
 const trades = "trade 0 0\ntrade 255 255\n"
 
+const unknown_line =
+  "expected `paper NAME LIMIT`, `paper NAME LIMIT black CEILING` or `trade GRAY BLACK`"
+
 fn mistake_in(text: Str) -> (Int?, Text) {
   _ = parse(text) catch mistake { return (mistake.line_number, "{mistake.message}") }
   (none, "no mistake")
@@ -56,12 +59,11 @@ test "a ceiling that's missing, out of range or followed by more is refused" {
 
 test "only a ceiling may follow a limit" {
   ending = each("90%", "Black 90%", "cyan 90%", "black90%", "90% black")
-  expect mistake_in("{trades}paper plain 240% {ending}\n")
-    == (3, "expected `paper NAME LIMIT` or `trade GRAY BLACK`")
+  expect mistake_in("{trades}paper plain 240% {ending}\n") == (3, unknown_line)
 }
 
 test "a mistake is reported with its line" {
-  expect mistake_in("\npaper plain\n") == (2, "expected `paper NAME LIMIT` or `trade GRAY BLACK`")
+  expect mistake_in("\npaper plain\n") == (2, unknown_line)
   expect mistake_in("paper a 1\npaper a 2\n") == (2, "there's already a paper with this name")
   expect mistake_in("trade 0 0\ntrade 256 0\n")
     == (2, "a trade's amounts are whole numbers from 0 to 255")
