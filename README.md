@@ -74,7 +74,7 @@ The five in the middle may come in any order. After `P7`, extra spaces, blank li
 
 A page with any other header, or that's cut short, is bad, and so is anything after a page that isn't another page. The run names the file and the page, and exits with 1. `changes` and `compare` then print nothing, and `limit` has written only the pages before it. An empty file is like a list with no colors.
 
-**Canceling.** At SIGTERM or SIGINT (Ctrl-C), `limit --pages` finishes the page that it has begun to write, begins no other, and ends by that signal. If it isn't writing a page, it stops at once. It gives up on the page, and leaves part of it, 30 seconds after the signal, with a message, or at a further SIGINT that comes at least 0.2 seconds after it. A further SIGTERM doesn't hurry it. Other signals, and all other runs, stop at once.
+**Canceling.** At SIGTERM or SIGINT (Ctrl-C), `limit --pages` finishes the page that it has begun to write, begins no other, and ends by that signal. If it isn't writing a page, it stops at once. It gives up on the page, and leaves part of it, 30 seconds after the signal, with a message, or at a further SIGINT that comes at least 0.2 seconds after it. A further SIGTERM doesn't hurry it. No other signal waits for a page, and no other run waits at a signal.
 
 One page is in memory at a time, which is 140 MB for A4 at 600 dpi. With a photograph all over it, such a page takes about 1 second in `limit`, 4 in `changes`, and 2 for each paper in `compare`. `changes` also needs about 70 bytes for each color that it lists, so a page of random noise, with 17 million of them, took 13 seconds and 1.3 GB.
 
@@ -120,11 +120,11 @@ For ramps, grids and lists, whatever the old limiter answers:
 For pages, whatever the old limiter answers:
 - Limiting a page keeps its size, and gives each pixel the new limiter's result for its color.
 - A run of `changes` or `compare` that succeeds has read pages until it found no more, and has taken in every pixel once. `compare` does so for each paper.
-- Given each pixel's old and new results, both commands count exactly the pixels where they differ, and `changes` counts them under the right colors. `compare` also counts exactly those that are left above a ceiling. That they're given the right results is only tested, apart from the new results in `compare`.
+- Given each pixel's old and new results, both commands count exactly the pixels where they differ, and `changes` counts them under the right colors. `compare` also counts exactly the pixels that were over the limit and are left above a ceiling. That they're given the right results is only tested, apart from the new results in `compare`.
 - For each limiter, the jump that's picked for a page is the largest between neighbors that were at most 1 apart, and is placed at the first pixel that has it. If no pair of rows is steep, the new limiter's is at most 5.
 
 ## What's only tested
-- **Reading.** That's the command line, including the refusal of a repeated option, lists of colors, PAM files and what makes a page bad, splitting a profile into lines, and that a valid profile is accepted.
+- **Reading.** That's the command line, including the refusal of a repeated option, lists of colors, PAM files and what makes a page bad, splitting a profile into lines, the refusal of a `#` that touches a word, which mistake is reported, and that a valid profile is accepted.
 - **The joins between the proved steps.** These pass the profile to a command, a list's colors on to be sampled, the samples on to be compared and counted, and each paper and ramp to its report. Which papers and ramps `compare` picks is only tested too. All that `changes` prints is tested against a model.
 - **The rest of the work on pages.** That's `limit` writing each page whole and in order, the pages' numbers, which row gets which page's jumps, the order, first places and old and new results in the list of changes, and that `changes` and `compare` print the same total. All three commands are tested against models on generated pages and papers, which is what checks that they give a color the same result. The built program is tested on A4 pages and on the largest page, and is canceled by real signals, in a script that needs Python 3.
 - **All printing,** including the report's sums for all inks and its savings. Of a saving, it's proved only that a ratio is rounded to the nearest tenth of a percent, with a half going up. Its sign and digits are tested. That `compare` prints its warnings, and which pairs they name, is tested on generated tables.

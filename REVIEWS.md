@@ -1,4 +1,5 @@
 # Reviews
+The owner has settled every question in the two reviews of 2027-01-09. README.md and NOTES.md say what holds now.
 
 ## 2027-01-09, at 6ca2a61
 No bug found.
