@@ -5,7 +5,7 @@
 Build it with `stet release -o out/inklimit`, which needs a C compiler, and ship the whole out/ folder.
 
 ## Limiting colors
-A color is `C,M,Y,K`, each from 0 to 255, with one on each line. `#` starts a comment, so web colors such as `#FF0000` aren't read. `limit` reads standard input, or `--colors FILE`.
+A color is `C,M,Y,K`, each from 0 to 255, with one on each line. Blank lines and comments are skipped. `#` starts a comment even if it touches a color, so web colors such as `#FF0000` aren't read. `limit` reads standard input, or `--colors FILE`.
 
     $ printf '0,0,0,255\n255,230,200,27\n' | out/inklimit limit examples/inkjet.profile --paper matte
     0,0,0,255
