@@ -1,3 +1,4 @@
+// Values and models that several modules' tests share.
 import ./inks { Amount, Color, Limit, cmyk }
 import ./profile { Paper }
 import ./trade_table { Draft, TradeTable }
@@ -27,20 +28,29 @@ pub fn old_model(color: Color, limit: Limit) -> Color {
   )
 }
 
+// The colors as a list, with one on each line.
+pub fn list_of(colors: [Color]) -> Text { colors.map(color => "{color}\n").join("") }
+
+fn header(width: Int, height: Int) -> Text {
+  "P7\nWIDTH {width}\nHEIGHT {height}\nDEPTH 4\nMAXVAL 255\nTUPLTYPE CMYK\nENDHDR\n"
+}
+
+// A page whose pixels are written as text: "ddd(" is the pixel 100,100,100,40.
+pub fn page(width: Int, height: Int, pixels: Str) -> Text { header(width, height) + pixels }
+
 // A page as the tests think of it. Its colors go row by row.
 pub data Picture { width: Int, colors: List<Color> }
 
-pub fn Picture.header(self) -> Text {
-  height = @colors.size / @width
-  "P7\nWIDTH {@width}\nHEIGHT {height}\nDEPTH 4\nMAXVAL 255\nTUPLTYPE CMYK\nENDHDR\n"
-}
-
 pub fn Picture.place(self, page: Int, at: Int) -> Text { "{page}:{at % @width},{at / @width}" }
+
+pub fn pixels_of(pictures: [Picture]) -> List<Color> {
+  pictures.flat_map(picture => picture.colors)
+}
 
 pub fn pam_of(pictures: [Picture]) -> List<u8> {
   var file = List<u8>()
   for picture in pictures {
-    file.extend(picture.header())
+    file.extend(header(picture.width, picture.colors.size / picture.width))
     for Color { cyan, magenta, yellow, black } in picture.colors {
       file.extend([u8(cyan), u8(magenta), u8(yellow), u8(black)])
     }

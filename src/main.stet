@@ -381,7 +381,7 @@ fn print_help(lines: [LogLine]) {
   }
 }
 
-fn main() -> u8 {
+pub fn main() -> u8 {
   command = cli.read<Command>("inklimit", reject_repeats: true, prints_help: false) catch e {
     if e.reason is not :help { return cli.report(e) }
 

@@ -1,26 +1,17 @@
 // These tests run the real main on a simulated machine.
 import server/scenarios { CommandResult, run_command, start_command, write_file }
-import ./helpers { Picture, Sketch, old_model, pam_of, paper_of, table_of }
+import ./helpers {
+  Picture, Sketch, list_of, old_model, page, pam_of, paper_of, pixels_of, table_of,
+}
 import ./inks { Amount, cmyk }
+import ./scenes {
+  black_ramp, changes_job, example_trades, heading, limit_job, lone_cr, no_colors, pages_heading,
+  plain_lines, printer, refused, steep_trades, swatches, with_job, with_tool,
+}
 
-const printer = "paper plain 200%\npaper matte 612\ntrade 0 0\ntrade 255 255\n"
-const swatches = "# text\n0,0,0,255\n\n255, 230, 200, 27  # brown\r\n128,128,128,255"
 const example: [u8] = embed "../examples/inkjet.profile"
 const example_report: [u8] = embed "../examples/inkjet.report"
 const readme: [u8] = embed "../README.md"
-
-fn with_tool(scene: fn()) {
-  scenarios.run(
-    main,
-    autostart: false,
-    files: [("printer", printer), ("swatches", swatches)],
-    scene,
-  )
-}
-
-fn refused(exit_code: u8, message: Str) -> CommandResult {
-  CommandResult { exit_code, stderr: "inklimit: {message}\n" }
-}
 
 test "limit reads a file or standard input, for the chosen paper" with scenarios {
   with_tool(() => {
@@ -72,8 +63,6 @@ test "whatever a file holds, it's accepted or has a mistake" (ending: List<u8>) 
   })
 }
 
-const lone_cr = "this comment runs on past a lone CR, but a line has to end with LF or CR LF"
-
 test "a comment doesn't swallow the colors after a lone CR" with scenarios {
   with_tool(() => {
     write_file("mac", "# swatches\r255,255,255,255\r200,200,200,200\r")
@@ -81,7 +70,7 @@ test "a comment doesn't swallow the colors after a lone CR" with scenarios {
     expect run_command("limit printer --paper matte --colors mac") == refusal
     expect run_command("compare printer --colors mac") == refusal
     expect run_command("changes printer --paper matte --colors mac")
-      == CommandResult { ..refusal, stdout: "color\told\tnew\tdifference\n" }
+      == CommandResult { ..refusal, stdout: heading }
   })
 }
 
@@ -199,8 +188,6 @@ test "compare shows a band that the table makes the new limiter draw" with scena
   })
 }
 
-const steep = "paper glossy 300%\ntrade 0 0\ntrade 99 0\ntrade 100 100\ntrade 255 255\n"
-
 test "compare warns of a steep table, and then reports as usual" with scenarios {
   expected = """
     Warning: the trade table is steep from gray 99 to 100, so gradients may have bands that this report doesn't show.
@@ -222,16 +209,16 @@ test "compare warns of a steep table, and then reports as usual" with scenarios 
 
     """
   with_tool(() => {
-    write_file("steep", steep)
+    write_file("steep", "paper glossy 300%\n{steep_trades}")
     write_file("dark", "255,255,255,255\n")
-    ramps = "--ramp 255,255,0,222:255,255,255,222 --ramp 0,0,0,0:0,0,0,255"
+    ramps = "--ramp 255,255,0,222:255,255,255,222 {black_ramp}"
     expect run_command("compare steep {ramps} --colors dark") == CommandResult { stdout: expected }
   })
 }
 
 test "the warnings come once, whichever papers, ramps and samples are chosen" with scenarios {
   papers = each("", " --paper glossy")
-  ramps = each("", " --ramp 0,0,0,0:0,0,0,255")
+  ramps = each("", " {black_ramp}")
   colors = each("--step 255", "--colors swatches")
   rows = "trade 0 0\ntrade 100 100\ntrade 150 49\ntrade 200 100\ntrade 255 155\n"
   with_tool(() => {
@@ -244,13 +231,13 @@ test "the warnings come once, whichever papers, ramps and samples are chosen" wi
 
 test "limit, changes and a compare that fails give no warning" with scenarios {
   with_tool(() => {
-    write_file("steep", steep)
+    write_file("steep", "paper glossy 300%\n{steep_trades}")
     write_file("light", "0,0,0,255\n")
     write_file("empty", "")
     expect run_command("limit steep --paper glossy --colors light")
       == CommandResult { stdout: "0,0,0,255\n" }
     expect run_command("changes steep --paper glossy --colors light")
-      == CommandResult { stdout: "color\told\tnew\tdifference\n" }
+      == CommandResult { stdout: heading }
     expect run_command("compare steep --colors empty") == refused(1, "empty: {no_colors}")
     expect run_command("compare steep --paper silk")
       == refused(2, "there's no paper named silk, only glossy")
@@ -300,8 +287,6 @@ test "each paper gets the report that it would get alone" with scenarios {
   })
 }
 
-const no_colors = "there are no colors in it (`#` starts a comment)"
-
 test "a list with no colors is refused by changes and compare, but not by limit" with scenarios {
   list = each("#FF0000\n\n#101010\n", "", "\u{feff}")
   with_tool(() => {
@@ -317,7 +302,7 @@ test "a list whose colors don't change still succeeds" with scenarios {
   with_tool(() => {
     write_file("light.txt", "0,0,0,255\n")
     expect run_command("changes printer --paper matte --colors light.txt")
-      == CommandResult { stdout: "color\told\tnew\tdifference\n" }
+      == CommandResult { stdout: heading }
   })
 }
 
@@ -374,7 +359,7 @@ test "no command takes an option twice, even with the same value" with scenarios
 test "changes lists only the colors that would print differently" with scenarios {
   with_tool(() => {
     expect run_command("changes printer --paper matte --colors swatches") == CommandResult {
-      stdout: "color\told\tnew\tdifference\n"
+      stdout: heading
         + "255,230,200,27\t212,191,166,22\t205,180,150,77\t55\n"
         + "128,128,128,255\t122,122,122,244\t119,119,119,255\t11\n",
     }
@@ -390,7 +375,7 @@ test "a bad line fails the run, even after a batch has been compared" with scena
     refusal = refused(1, "bad: line {good_lines + 1}: expected C,M,Y,K, each from 0 to 255")
     expect run_command("compare printer --colors bad") == refusal
     expect run_command("changes printer --paper matte --colors bad")
-      == CommandResult { ..refusal, stdout: "color\told\tnew\tdifference\n" }
+      == CommandResult { ..refusal, stdout: heading }
   })
 }
 
@@ -399,7 +384,7 @@ test "a list that can't be read isn't taken for one with no colors" with scenari
     refusal = refused(2, "\"x\": no such file or folder")
     expect run_command("compare printer --colors x") == refusal
     expect run_command("changes printer --paper matte --colors x")
-      == CommandResult { ..refusal, stdout: "color\told\tnew\tdifference\n" }
+      == CommandResult { ..refusal, stdout: heading }
   })
 }
 
@@ -443,7 +428,7 @@ fn profile_for(paper: Paper, traded: Amount) -> Text {
 // What `changes` should print, for a table that rises in a straight line to `traded`.
 fn listing(colors: [Color], paper: Paper, traded: Amount) -> CommandResult {
   trades = table_of([(0, 0), (255, traded)])
-  var stdout = "color\told\tnew\tdifference\n"
+  var stdout: Text = heading
   for color in colors {
     by_old = old_model(color, paper.limit)
     by_new = limiter.limit_color(color, paper, trades)
@@ -468,7 +453,7 @@ test "changes and compare sample the grid that --step asks for" with scenarios {
     expect run_command("changes printer --paper plain --step {step}")
       == listing(colors, paper_of(510), 255)
 
-    write_file("grid", colors.map(color => "{color}\n").join(""))
+    write_file("grid", list_of(colors))
     expect run_command("compare printer --step {step}")
       == run_command("compare printer --colors grid")
   })
@@ -498,7 +483,7 @@ test "changes agrees with a model on any colors" (colors: List<Color>, paper: Pa
     with scenarios {
   with_tool(() => {
     write_file("any", profile_for(paper, traded))
-    write_file("colors", colors.map(color => "{color}\n").join(""))
+    write_file("colors", list_of(colors))
     expected = if colors.is_empty() {
       refused(1, "colors: {no_colors}")
     } else {
@@ -543,26 +528,6 @@ test "README.md's example of limit is what the tool prints" with scenarios {
   })
 }
 
-// In these tests, most pages are written as text: "ddd(" is the pixel 100,100,100,40.
-const thin =
-  "paper thin 300\npaper matte 240%\ntrade 0 0\ntrade 60 0\ntrade 160 60\ntrade 255 150\n"
-
-const limit_job = "limit thin --paper thin --pages job.pam"
-const compare_job = "compare thin --pages job.pam"
-const list_job = "changes thin --paper thin --pages job.pam"
-
-fn page(width: Int, height: Int, pixels: Str) -> Text {
-  "P7\nWIDTH {width}\nHEIGHT {height}\nDEPTH 4\nMAXVAL 255\nTUPLTYPE CMYK\nENDHDR\n{pixels}"
-}
-
-fn with_job(job: [u8], scene: fn()) {
-  with_tool(() => {
-    write_file("thin", thin)
-    write_file("job.pam", job)
-    scene()
-  })
-}
-
 // For a command that succeeds, and whose output needn't be text.
 fn printed_bytes(command: Str) -> List<u8> {
   process = start_command(command)
@@ -586,7 +551,7 @@ test "each pixel gets what its color gets in a list" (sketches: List<Sketch>, pa
   pictures = sketches.map(sketch => sketch.picture())
   with_job(pam_of(pictures), () => {
     write_file("any", profile_for(paper, 200))
-    list = pictures.flat_map(picture => picture.colors).map(color => "{color}\n").join("")
+    list = list_of(pixels_of(pictures))
     output = run_command("limit any --paper a", input: list).stdout
     var listed = output.lines().filter_map(line => inks.parse_color(line)).reversed()
     expected = pictures.map(picture => Picture {
@@ -684,7 +649,7 @@ test "whatever follows a page has to be another page" (ending: List<u8>) with sc
 }
 
 test "limit passes each page on before the next one has come" with scenarios {
-  with_job("", () => {
+  with_tool(() => {
     process = start_command("limit thin --paper thin --pages -")
     process.type_text(page(1, 1, "ddd("))
     expect process.wait_for_exit(1s) is none and process.stdout() == page(1, 1, "PPP<")
@@ -707,10 +672,10 @@ test "a reader of pages that goes away ends the tool with 141" with scenarios {
 test "an empty file of pages is like a list with no colors" with scenarios {
   with_job("", () => {
     expect run_command(limit_job) == CommandResult {}
-    expect run_command(list_job) == refused(1, "job.pam: there are no colors in it")
+    expect run_command(changes_job) == refused(1, "job.pam: there are no colors in it")
 
-    write_file("steep", steep)
-    expect run_command("compare steep --pages job.pam") == run_command(list_job)
+    write_file("steep", "paper glossy 300%\n{steep_trades}")
+    expect run_command("compare steep --pages job.pam") == run_command(changes_job)
     expect run_command("compare steep --pages -")
       == refused(1, "standard input: there are no colors in it")
   })
@@ -746,12 +711,12 @@ test "--pages can't be repeated, or given with other samples" with scenarios {
 
 test "changes lists each color of a job once, with the most used first" with scenarios {
   job = page(3, 2, "\n# A\n# Axn2Fddd(\n# AZZZZ") + page(1, 5, "ZZZZddd(\n# Axn2FZZZZ")
-  stdout = "color\told\tnew\tdifference\tpixels\tfirst\n"
+  stdout = pages_heading
     + "90,90,90,90\t70,70,70,70\t64,64,64,108\t38\t3\t1:2,1\n"
     + "120,110,50,70\t102,93,42,59\t99,90,41,70\t11\t2\t1:2,0\n"
     + "100,100,100,40\t85,85,85,34\t80,80,80,60\t26\t2\t1:0,1\n"
   with_job(job, () => {
-    expect run_command(list_job) == CommandResult { stdout }
+    expect run_command(changes_job) == CommandResult { stdout }
     expect run_command("changes thin --paper thin --pages -", input: job)
       == CommandResult { stdout }
   })
@@ -759,7 +724,7 @@ test "changes lists each color of a job once, with the most used first" with sce
 
 test "a count of pixels is in plain digits" with scenarios {
   with_job(page(20000, 1, "ddd(".repeat(19999) + "ZZZZ"), () => {
-    expect run_command(list_job).stdout
+    expect run_command(changes_job).stdout
         .lines()[1..]
         .map(line => line.split('\t').list()[4..].join(" "))
       == ["19999 1:0,0", "1 1:19999,0"]
@@ -773,7 +738,7 @@ test "a comparison prints nothing if any page is bad" with scenarios {
     (page(1, 2, "ZZZZZZZ"), pam.Problem.cut_short),
     ("\n", pam.Problem.no_start),
   )
-  with_job(good + third, () => { expect run_command(list_job) == bad_page(3, problem) })
+  with_job(good + third, () => { expect run_command(changes_job) == bad_page(3, problem) })
 }
 
 // What `changes --pages` should print, for a table that rises in a straight line to 200.
@@ -783,7 +748,7 @@ fn page_listing(pictures: [Picture], paper: Paper) -> Text {
     for at, color in picture.colors { pixels.push((color, picture.place(index + 1, at))) }
   }
 
-  var printed = "color\told\tnew\tdifference\tpixels\tfirst\n"
+  var printed: Text = pages_heading
   for count in reverse 1..=pixels.size {
     for at, (color, place) in pixels {
       if pixels[..at].any(pixel => pixel.0 == color) { continue }
@@ -849,8 +814,8 @@ test "compare counts each pixel, and gives each page a row of jumps" with scenar
   job = page(3, 2, "\n# AWWWWWWWW{black}XXXXXXXX")
     + page(2, 2, "\n# AWWWWXXXX{black}")
     + page(2, 1, "WWWWWWWW")
-  with_job("", () => {
-    expect run_command("compare thin --ramp 0,0,0,0:0,0,0,255 --pages -", input: job)
+  with_tool(() => {
+    expect run_command("compare thin {black_ramp} --pages -", input: job)
       == CommandResult { stdout: expected }
   })
 }
@@ -882,16 +847,16 @@ test "compare finds the band that a steep table draws on a page" with scenarios 
 
     """
   with_job(page(4, 1, "xxb\u{14}xxc\u{14}xxd\u{14}xxe\u{14}"), () => {
-    write_file("thin", steep.replace("glossy 300%", "thin 300"))
-    expect run_command(compare_job) == CommandResult { stdout: expected }
+    write_file("steep", "paper thin 300\n{steep_trades}")
+    expect run_command("compare steep --pages job.pam") == CommandResult { stdout: expected }
   })
 }
 
 test "a list also rounds an exact half of a percentage away from zero" with scenarios {
   with_tool(() => {
-    write_file("thin", steep.replace("glossy 300%", "thin 300"))
+    write_file("steep", "paper thin 300\n{steep_trades}")
     write_file("list", "120,120,98,20\n120,120,99,20\n120,120,100,20\n120,120,101,20\n")
-    expect run_command("compare thin --colors list").stdout.contains(" -61 (-76.3%) ")
+    expect run_command("compare steep --colors list").stdout.contains(" -61 (-76.3%) ")
   })
 }
 
@@ -915,11 +880,6 @@ fn page_jump(number: Int, picture: Picture, print: fn(Color) -> Color) -> Text {
   if largest > 1 { "{largest} {picture.place(number, first)}" } else { "{largest} -" }
 }
 
-// Returns the lines with single spaces.
-fn plain_lines(printed: Str) -> List<Text> {
-  printed.lines().map(line => line.words().list().join(" "))
-}
-
 test "compare agrees with a model on any pages" (sketches: [Sketch; 3], paper: Paper)
     with scenarios {
   pictures = sketches.map(sketch => sketch.picture())
@@ -927,7 +887,7 @@ test "compare agrees with a model on any pages" (sketches: [Sketch; 3], paper: P
   command = "compare any --paper a --ramp 0,0,0,0:0,0,0,1"
   with_job(pam_of(pictures), () => {
     write_file("any", profile_for(paper, 200))
-    write_file("list", pictures.flat_map(each => each.colors).map(color => "{color}\n").join(""))
+    write_file("list", list_of(pixels_of(pictures)))
 
     // It's the report on a list of the pixels, with the pages' rows after the ramp's.
     var expected = plain_lines(run_command("{command} --colors list").stdout)
@@ -945,8 +905,6 @@ test "compare agrees with a model on any pages" (sketches: [Sketch; 3], paper: P
     expect reported.has("Printed differently: {pixels}")
   })
 }
-
-const example_trades = "trade 0 0\ntrade 60 0\ntrade 160 60\ntrade 255 150\n"
 
 const ceilings =
   "paper plain 200% black 0  # no black is added\npaper matte 240% black 90%\npaper glossy 300%\n"
@@ -977,7 +935,7 @@ test "changes adds no black under a ceiling of 0" with scenarios {
     write_file("ceilings", ceilings)
     write_file("list", "255,255,255,0\n255,255,80,0\n171,170,170,0\n170,170,170,0\n")
     expect run_command("changes ceilings --paper plain --colors list") == CommandResult {
-      stdout: "color\told\tnew\tdifference\n"
+      stdout: heading
         + "255,255,255,0\t169,169,169,0\t170,170,170,0\t1\n"
         + "255,255,80,0\t214,214,67,0\t224,224,62,0\t10\n",
     }
@@ -987,13 +945,13 @@ test "changes adds no black under a ceiling of 0" with scenarios {
 test "a ceiling applies to pages" with scenarios {
   job = page(2, 2, "WWWWXXXXddd\n\u{7f}\u{7f}\u{7f}_") + page(2, 1, "XXXX\u{0}\u{0}\u{0}@")
   with_job(job, () => {
-    write_file("thin", "paper thin 300 black 95\n{example_trades}")
-    expect run_command("limit thin --paper thin --pages -", input: job) == CommandResult {
+    write_file("ceiling", "paper thin 300 black 95\n{example_trades}")
+    expect run_command("limit ceiling --paper thin --pages -", input: job) == CommandResult {
       stdout: page(2, 2, "DDD_DDD____\u{f}DDD_") + page(2, 1, "DDD_\u{0}\u{0}\u{0}@"),
     }
 
-    expect run_command(list_job) == CommandResult {
-      stdout: "color\told\tnew\tdifference\tpixels\tfirst\n"
+    expect run_command("changes ceiling --paper thin --pages job.pam") == CommandResult {
+      stdout: pages_heading
         + "88,88,88,88\t68,68,68,68\t68,68,68,95\t27\t2\t1:1,0\n"
         + "87,87,87,87\t74,74,74,74\t68,68,68,95\t21\t1\t1:0,0\n"
         + "100,100,100,10\t93,93,93,9\t95,95,95,15\t6\t1\t1:0,1\n"
@@ -1078,7 +1036,7 @@ test "a ceiling applies to the grid and to ramps" with scenarios {
     write_file("any", profile_for(paper, 255))
     expect run_command("changes any --paper a --step 100") == listing(colors, paper, 255)
 
-    write_file("grid", colors.map(color => "{color}\n").join(""))
+    write_file("grid", list_of(colors))
     expect run_command("compare any --step 100") == run_command("compare any --colors grid")
 
     // With no ceiling, this cliff in the table makes black jump by 40.
@@ -1138,8 +1096,6 @@ test "a profile is refused wherever a line is cut, even inside a character" with
     }
   })
 }
-
-const black_ramp = "--ramp 0,0,0,0:0,0,0,255"
 
 test "compare counts black that's left above the ceiling, for a paper that has one" with scenarios {
   expected = """
@@ -1231,8 +1187,8 @@ test "compare counts each pixel whose black is left above the ceiling" with scen
   job = page(2, 2, "{full.repeat(4)}<<<}\u{0}\u{0}\u{0}{full.repeat(5)}")
     + page(3, 1, "WWWW{full.repeat(3)}_{full.repeat(3)}`")
   with_tool(() => {
-    write_file("thin", "paper thin 300 black 95\n{example_trades}")
-    expect run_command("compare thin {black_ramp} --pages -", input: job)
+    write_file("ceiling", "paper thin 300 black 95\n{example_trades}")
+    expect run_command("compare ceiling {black_ramp} --pages -", input: job)
       == CommandResult { stdout: expected }
   })
 }
@@ -1251,7 +1207,7 @@ fn over_limit_lines(colors: [Color], paper: Paper) -> Text {
 test "no black above a ceiling goes uncounted" (sketches: [Sketch; 3], drawn: Paper)
     with scenarios {
   pictures = sketches.map(sketch => sketch.picture())
-  pixels = pictures.flat_map(picture => picture.colors)
+  pixels = pixels_of(pictures)
 
   // The last two ceilings are ones that a result lands on.
   ceiling =
@@ -1259,7 +1215,7 @@ test "no black above a ceiling goes uncounted" (sketches: [Sketch; 3], drawn: Pa
   paper = Paper { ..drawn, ceiling }
   with_job(pam_of(pictures), () => {
     write_file("any", profile_for(paper, 200))
-    write_file("list", pixels.map(color => "{color}\n").join(""))
+    write_file("list", list_of(pixels))
     for (options, colors) in [
       ("--colors list", pixels),
       ("--pages job.pam", pixels),
