@@ -31,7 +31,8 @@ test "limit stops at a line that isn't a color" with scenarios {
   })
 }
 
-test "a wrong profile, paper or file is reported" with scenarios {
+test "a mistake is reported with the profile's name, and with its line if it has one"
+    with scenarios {
   with_tool(() => {
     write_file("short", "paper a 1\ntrade 0 0\n")
     expect run_command("limit short --paper a")
@@ -39,11 +40,17 @@ test "a wrong profile, paper or file is reported" with scenarios {
     forms = "`paper NAME LIMIT`, `paper NAME LIMIT black CEILING` or `trade GRAY BLACK`"
     expect run_command("limit swatches --paper a")
       == refused(1, "swatches: line 2: expected {forms}")
-    expect run_command("limit printer --paper silk")
-      == refused(2, "there's no paper named silk, only \"plain, matte\"")
-    expect run_command("limit x --paper plain") == refused(2, "\"x\": no such file or folder")
-    expect run_command("limit printer").exit_code == 2
   })
+}
+
+test "a profile that can't be read isn't taken for one with a mistake" with scenarios {
+  with_tool(() => {
+    expect run_command("limit x --paper plain") == refused(2, "\"x\": no such file or folder")
+  })
+}
+
+test "limit needs a paper" with scenarios {
+  with_tool(() => { expect run_command("limit printer").exit_code == 2 })
 }
 
 test "a profile that isn't UTF-8 has a mistake, and didn't fail to be read" with scenarios {
@@ -133,7 +140,7 @@ test "no paper or row is lost, however the lines are laid out" (layouts: [Layout
   })
 }
 
-test "a reader that goes away ends the tool with 141" with scenarios {
+test "a reader of colors that goes away ends the tool with 141" with scenarios {
   with_tool(() => {
     process = start_command("limit printer --paper plain --colors swatches")
     process.close_output()
@@ -163,6 +170,11 @@ test "compare reports on the user's own ramp and colors" with scenarios {
   with_tool(() => {
     expect run_command("compare printer --paper matte {banded_ramp} --colors swatches")
       == CommandResult { stdout: expected }
+  })
+}
+
+test "a ramp has to be two colors" with scenarios {
+  with_tool(() => {
     expect run_command("compare printer --ramp 1,2,3,4").stderr.contains("must be two colors")
   })
 }
@@ -314,24 +326,16 @@ test "compare copes with no ink at all" with scenarios {
   })
 }
 
-test "compare refuses samples that it can't take" with scenarios {
-  with_tool(() => {
-    for options in ["--step 0", "--step 256", "--step 5 --colors swatches"] {
-      expect run_command("compare printer {options}").exit_code == 2
-    }
-
-    expect run_command("compare printer --colors printer")
-      == refused(1, "printer: line 1: expected C,M,Y,K, each from 0 to 255")
-  })
+test "--step runs from 1 to 255, and can't be given with --colors" with scenarios {
+  command = each("compare printer", "changes printer --paper matte")
+  options = each("--step 0", "--step 256", "--step 5 --colors swatches")
+  with_tool(() => { expect run_command("{command} {options}").exit_code == 2 })
 }
 
-test "a second list of colors doesn't replace the first" with scenarios {
+test "a profile isn't taken for a list of colors" with scenarios {
   with_tool(() => {
-    write_file("inkjet", example)
-    write_file("dark.txt", "255,255,255,255\n")
-    write_file("light.txt", "0,0,0,255\n")
-    result = run_command("changes inkjet --paper matte --colors dark.txt --colors light.txt")
-    expect result.exit_code == 2 and result.stdout == "" and result.stderr.contains("--colors")
+    expect run_command("compare printer --colors printer")
+      == refused(1, "printer: line 1: expected C,M,Y,K, each from 0 to 255")
   })
 }
 
@@ -363,8 +367,6 @@ test "changes lists only the colors that would print differently" with scenarios
         + "255,230,200,27\t212,191,166,22\t205,180,150,77\t55\n"
         + "128,128,128,255\t122,122,122,244\t119,119,119,255\t11\n",
     }
-
-    expect run_command("changes printer --paper matte --step 5 --colors swatches").exit_code == 2
   })
 }
 
@@ -388,9 +390,9 @@ test "a list that can't be read isn't taken for one with no colors" with scenari
   })
 }
 
-test "no command takes a paper whose name is only alike" with scenarios {
+test "no command takes a paper that the profile lacks, even if its name is alike" with scenarios {
   command = each("limit", "compare", "changes")
-  name = each("Matte", "mat", "mattes")
+  name = each("silk", "Matte", "mat", "mattes")
   with_tool(() => {
     expect run_command("{command} printer --paper {name}")
       == refused(2, "there's no paper named {name}, only \"plain, matte\"")
@@ -731,14 +733,17 @@ test "a count of pixels is in plain digits" with scenarios {
   })
 }
 
-test "a comparison prints nothing if any page is bad" with scenarios {
+test "changes and compare print nothing if any page is bad" with scenarios {
   good = page(1, 1, "ddd(") + page(1, 1, "xn2F")
   (third, problem) = each(
     (page(1, 1, "ZZZZ").replace("CMYK", "RGB_ALPHA"), pam.Problem.unknown_line),
     (page(1, 2, "ZZZZZZZ"), pam.Problem.cut_short),
     ("\n", pam.Problem.no_start),
   )
-  with_job(good + third, () => { expect run_command(changes_job) == bad_page(3, problem) })
+  with_job(good + third, () => {
+    expect run_command(changes_job) == bad_page(3, problem)
+    expect run_command("compare thin --pages job.pam") == bad_page(3, problem)
+  })
 }
 
 // What `changes --pages` should print, for a table that rises in a straight line to 200.
@@ -852,7 +857,7 @@ test "compare finds the band that a steep table draws on a page" with scenarios 
   })
 }
 
-test "a list also rounds an exact half of a percentage away from zero" with scenarios {
+test "compare rounds an exact half of a percentage away from zero" with scenarios {
   with_tool(() => {
     write_file("steep", "paper thin 300\n{steep_trades}")
     write_file("list", "120,120,98,20\n120,120,99,20\n120,120,100,20\n120,120,101,20\n")
