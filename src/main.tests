@@ -5,13 +5,10 @@ import ./helpers {
 }
 import ./inks { Amount, cmyk }
 import ./scenes {
-  black_ramp, changes_job, example_trades, heading, limit_job, lone_cr, no_colors, pages_heading,
-  plain_lines, printer, refused, steep_trades, swatches, with_job, with_tool,
+  Layout, black_ramp, changes_job, example_trades, expect_whole_or_refused, heading, limit_job,
+  lone_cr, no_colors, pages_heading, plain_lines, refused, steep_trades, swatches, with_job,
+  with_tool,
 }
-
-const example: [u8] = embed "../examples/inkjet.profile"
-const example_report: [u8] = embed "../examples/inkjet.report"
-const readme: [u8] = embed "../README.md"
 
 test "limit reads a file or standard input, for the chosen paper" with scenarios {
   with_tool(() => {
@@ -31,43 +28,8 @@ test "limit stops at a line that isn't a color" with scenarios {
   })
 }
 
-test "a mistake is reported with the profile's name, and with its line if it has one"
-    with scenarios {
-  with_tool(() => {
-    write_file("short", "paper a 1\ntrade 0 0\n")
-    expect run_command("limit short --paper a")
-      == refused(1, "short: the trade table has to end at gray 255")
-    forms = "`paper NAME LIMIT`, `paper NAME LIMIT black CEILING` or `trade GRAY BLACK`"
-    expect run_command("limit swatches --paper a")
-      == refused(1, "swatches: line 2: expected {forms}")
-  })
-}
-
-test "a profile that can't be read isn't taken for one with a mistake" with scenarios {
-  with_tool(() => {
-    expect run_command("limit x --paper plain") == refused(2, "\"x\": no such file or folder")
-  })
-}
-
 test "limit needs a paper" with scenarios {
   with_tool(() => { expect run_command("limit printer").exit_code == 2 })
-}
-
-test "a profile that isn't UTF-8 has a mistake, and didn't fail to be read" with scenarios {
-  with_tool(() => {
-    write_file("latin", concat([printer, "# 90 g/m", [u8(0xb2)], "\n"]))
-    expect run_command("limit latin --paper matte") == refused(1, "latin: it isn't UTF-8 text")
-  })
-}
-
-test "whatever a file holds, it's accepted or has a mistake" (ending: List<u8>) with scenarios {
-  command = each("limit odd_printer --paper matte", "limit printer --paper matte --colors odd_list")
-  with_tool(() => {
-    write_file("odd_printer", concat([printer, ending]))
-    write_file("odd_list", concat([swatches, ending]))
-    result = run_command(command)
-    expect result.exit_code == if result.stderr.is_empty() { 0 } else { 1 }
-  })
 }
 
 test "a comment doesn't swallow the colors after a lone CR" with scenarios {
@@ -79,34 +41,6 @@ test "a comment doesn't swallow the colors after a lone CR" with scenarios {
     expect run_command("changes printer --paper matte --colors mac")
       == CommandResult { ..refusal, stdout: heading }
   })
-}
-
-test "a comment doesn't swallow a profile's row after a lone CR" with scenarios {
-  with_tool(() => {
-    write_file("mixed", "paper a 600\ntrade 0 0\n# keep light grays\rtrade 200 0\ntrade 255 255\n")
-    expect run_command("limit mixed --paper a", input: "200,200,200,100\n")
-      == refused(1, "mixed: line 3: {lone_cr}")
-  })
-}
-
-table LineEnding | text: Str {
-  lf             | "\n"
-  cr_lf          | "\r\n"
-  doubled_cr     | "\r\r\n"
-  cr             | "\r"
-}
-
-// How one line is written, apart from what it says.
-data Layout { has_comment: Bool, ending: LineEnding }
-
-fn Layout.line(self, content: Str) -> Text {
-  if @has_comment { "{content}# a note{@ending.text}" } else { "{content}{@ending.text}" }
-}
-
-// Only a lone CR is a reason to refuse a file, and a file that's accepted has to count in full.
-fn expect_whole_or_refused(result: CommandResult, layouts: [Layout], whole: Str) {
-  is_refused = result.exit_code == 1 and layouts.any(layout => layout.ending is :cr)
-  if not is_refused { expect result == CommandResult { stdout: whole } }
 }
 
 test "no color is lost, however the lines are laid out" (lines: List<(Color?, Layout)>)
@@ -121,22 +55,6 @@ test "no color is lost, however the lines are laid out" (lines: List<(Color?, La
     write_file("roomy", "paper a 400%\ntrade 0 0\ntrade 255 255\n")
     result = run_command("limit roomy --paper a", input: written)
     expect_whole_or_refused(result, lines.map(line => line.1), whole)
-  })
-}
-
-test "no paper or row is lost, however the lines are laid out" (layouts: [Layout; 6])
-    with scenarios {
-  lines = ["paper a 600", "", "paper b 500", "trade 0 0", "trade 200 0", "trade 255 255"]
-  varied = List.filled_by(6, at => {
-    gap = if layouts[at].has_comment and lines[at] != "" { " " } else { "" }
-    layouts[at].line(lines[at] + gap)
-  })
-
-  with_tool(() => {
-    write_file("plain", lines.join("\n") + "\n")
-    write_file("varied", varied.join(""))
-    whole = run_command("compare plain --step 200").stdout
-    expect_whole_or_refused(run_command("compare varied --step 200"), layouts, whole)
   })
 }
 
@@ -390,15 +308,6 @@ test "a list that can't be read isn't taken for one with no colors" with scenari
   })
 }
 
-test "no command takes a paper that the profile lacks, even if its name is alike" with scenarios {
-  command = each("limit", "compare", "changes")
-  name = each("silk", "Matte", "mat", "mattes")
-  with_tool(() => {
-    expect run_command("{command} printer --paper {name}")
-      == refused(2, "there's no paper named {name}, only \"plain, matte\"")
-  })
-}
-
 test "no color is lost or repeated between batches" with scenarios {
   count = each(batches.full_size - 1, batches.full_size, batches.full_size + 1)
   with_tool(() => {
@@ -493,40 +402,6 @@ test "changes agrees with a model on any colors" (colors: List<Color>, paper: Pa
     }
 
     expect run_command("changes any --paper a --colors colors") == expected
-  })
-}
-
-test "the example profile gives the example report" with scenarios {
-  with_tool(() => {
-    write_file("inkjet", example)
-    expect run_command("compare inkjet") == CommandResult { stdout: example_report.utf8_lossy() }
-  })
-}
-
-// Returns the largest jump in one column of the report, counting from the end of a row.
-fn largest_in(rows: [List<Str>], from_end: Int) -> Int {
-  rows.filter_map(row => row[row.size - from_end].to_int()).max() else panic("there are no jumps")
-}
-
-test "README.md's figures are those in the example report" {
-  report_text = example_report.utf8_lossy()
-  (_, some(matte)) = report_text.cut_text("== matte,") else panic("there's no matte paper")
-  rows = matte.lines().map(line => line.words().list())
-  jumps = "from {largest_in(rows[2..9], 4)} to {largest_in(rows[2..9], 2)}"
-  colored_saving = rows[16][7].trim_prefix("(").trim_suffix(")")
-  total_rise = rows[18][7].trim_prefix("(-").trim_suffix(")")
-  expect readme.contains("the largest jump falls {jumps}, and colored ink by {colored_saving}.")
-  expect readme.contains("Total ink rises by {total_rise},")
-}
-
-test "README.md's example of limit is what the tool prints" with scenarios {
-  with_tool(() => {
-    write_file("inkjet", example)
-    printed = run_command("limit inkjet --paper matte", input: "0,0,0,255\n255,230,200,27\n").stdout
-    command = `printf '0,0,0,255\n255,230,200,27\n' | out/inklimit limit examples/inkjet.profile --paper matte`
-    expect readme.contains(
-      "{command}\n" + printed.lines().map(line => "    {line}\n").join("") + "\n"
-    )
   })
 }
 
@@ -965,19 +840,6 @@ test "a ceiling applies to pages" with scenarios {
   })
 }
 
-test "a wrong ceiling is reported with its line, whichever paper is chosen" with scenarios {
-  message = "`black` takes one ceiling, a whole number from 0 to 255, or from 0% to 100%"
-  with_tool(() => {
-    write_file("high", "paper plain 200%\npaper matte 240% black 101%\n{example_trades}")
-    expect run_command("limit high --paper plain", input: "0,0,0,0\n")
-      == refused(1, "high: line 2: {message}")
-
-    papers = "paper plain 200% black 100%\npaper glossy 300%\npaper matte 240% black\n"
-    write_file("bare", papers + example_trades)
-    expect run_command("compare bare") == refused(1, "bare: line 3: {message}")
-  })
-}
-
 test "compare gives a paper's ceiling in its heading, even 255" with scenarios {
   expected = """
     == matte, limit 612, black 229 ==
@@ -1051,54 +913,6 @@ test "a ceiling applies to the grid and to ramps" with scenarios {
     )
     printed = run_command("compare cliff --ramp 190,190,190,0:210,210,210,0 --step 255").stdout
     expect plain_lines(printed)[4] == "190,190,190,0:210,210,210,0 8 192,192,192,0 25 200,200,200,0"
-  })
-}
-
-test "a paper's weight isn't taken for its limit" with scenarios {
-  message = "a `#` starts a comment only at the start of a line, or after a space or a tab"
-  with_tool(() => {
-    write_file("cover", "paper plain 200%\npaper cover 80# 240% black 90%\n{example_trades}")
-    expect run_command("limit cover --paper cover", input: "0,0,0,255\n")
-      == refused(1, "cover: line 2: {message}")
-  })
-}
-
-test "a profile's comment stands apart, but a list's may touch its color" with scenarios {
-  written = "\u{feff}#weights are in 80# form\npaper cover 240% black 90% #80# cover\n"
-    + "paper plain 200%\t#20#\n{example_trades}## the end\n"
-  with_tool(() => {
-    write_file("cover", written.replace("\n", "\r\n"))
-    expect run_command("limit cover --paper cover", input: "0,0,0,255#text\n255,239,238,132")
-      == CommandResult { stdout: "0,0,0,255\n138,122,121,229\n" }
-  })
-}
-
-const cut_short = "the file may be cut short. If it isn't, end this line with LF or CR LF"
-
-test "a profile that's cut short doesn't pass for a whole one" with scenarios {
-  with_tool(() => {
-    write_file("row", "paper matte 240%\ntrade 0 0\ntrade 60 0\ntrade 160 60\ntrade 255 15")
-    expect run_command("limit row --paper matte", input: "255,255,255,0\n")
-      == refused(1, "row: line 5: {cut_short}")
-
-    write_file("comment", "{example_trades}paper matte 240%\n# the glossy pap")
-    expect run_command("changes comment --paper matte --step 255")
-      == refused(1, "comment: line 6: {cut_short}")
-  })
-}
-
-test "a profile is refused wherever a line is cut, even inside a character" with scenarios {
-  lines = ["# 90 g/m²", "trade 0 0", "", "trade 255 150", "paper été 240% black 90% # 80#", " "]
-  whole = concat([each("", "\u{feff}"), lines.join("\n") + "\n"]).replace("\n", each("\n", "\r\n"))
-  with_tool(() => {
-    for size in 1..whole.size {
-      kept = whole[..size]
-      if kept.ends_with("\n") or kept == "\u{feff}" { continue }
-
-      write_file("cut", kept)
-      number = kept.count(byte => byte == '\n') + 1
-      expect run_command("limit cut --paper été") == refused(1, "cut: line {number}: {cut_short}")
-    }
   })
 }
 
@@ -1240,15 +1054,6 @@ test "the help says once that `--pages -` is standard input" with scenarios {
   })
 }
 
-test "the message for an unknown line gives the form with a ceiling" with scenarios {
-  with_tool(() => {
-    write_file("odd", "paper matte 240% ceiling 90%\n{example_trades}")
-    result = run_command("limit odd --paper matte", input: "0,0,0,255\n")
-    expect result.exit_code == 1 and result.stdout == ""
-    expect result.stderr.contains("paper NAME LIMIT black CEILING")
-  })
-}
-
 test "no help offers standard output, or says twice what `-` is" with scenarios {
   command = each("limit", "compare", "changes")
   request = each("{command} --help", "{command} -h", "help {command}")
@@ -1262,15 +1067,10 @@ test "no help offers standard output, or says twice what `-` is" with scenarios 
   })
 }
 
-test "the message for an unknown line gives every form that README.md does" with scenarios {
-  (_, some(from_heading)) =
-    readme.utf8_lossy().cut_text("## The profile\n") else panic("no section")
-  section = from_heading.cut_text("\n## ").0
-  forms = section.lines().filter_map(line => line.strip_prefix("- `")).map(item => item.cut('`').0)
+test "whatever a list holds, it's accepted or has a mistake" (ending: List<u8>) with scenarios {
   with_tool(() => {
-    write_file("odd", "ink\n")
-    message = run_command("compare odd").stderr
-    expect message.count("`") == 2 * forms.size
-    for form in forms { expect message.contains("`{form}`") }
+    write_file("odd", concat([swatches, ending]))
+    result = run_command("limit printer --paper matte --colors odd")
+    expect result.exit_code == if result.stderr.is_empty() { 0 } else { 1 }
   })
 }

@@ -46,3 +46,23 @@ pub fn refused(exit_code: u8, message: Str) -> CommandResult {
 pub fn plain_lines(printed: Str) -> List<Text> {
   printed.lines().map(line => line.words().list().join(" "))
 }
+
+pub table LineEnding | text: Str {
+  lf                 | "\n"
+  cr_lf              | "\r\n"
+  doubled_cr         | "\r\r\n"
+  cr                 | "\r"
+}
+
+// How one line is written, apart from what it says.
+pub data Layout { has_comment: Bool, ending: LineEnding }
+
+pub fn Layout.line(self, content: Str) -> Text {
+  if @has_comment { "{content}# a note{@ending.text}" } else { "{content}{@ending.text}" }
+}
+
+// Only a lone CR is a reason to refuse a file, and a file that's accepted has to count in full.
+pub fn expect_whole_or_refused(result: CommandResult, layouts: [Layout], whole: Str) {
+  is_refused = result.exit_code == 1 and layouts.any(layout => layout.ending is :cr)
+  if not is_refused { expect result == CommandResult { stdout: whole } }
+}
