@@ -3,11 +3,11 @@ import server/scenarios { CommandResult, run_command, start_command, write_file 
 import ./helpers {
   Picture, Sketch, list_of, old_model, page, pam_of, paper_of, pixels_of, table_of,
 }
-import ./inks { Amount, cmyk }
+import ./inks { Amount }
+import ./models { grid_of, listing, profile_for }
 import ./scenes {
-  Layout, black_ramp, changes_job, example_trades, expect_whole_or_refused, heading, limit_job,
-  lone_cr, no_colors, pages_heading, plain_lines, refused, steep_trades, swatches, with_job,
-  with_tool,
+  black_ramp, changes_job, example_trades, heading, limit_job, no_colors, pages_heading,
+  plain_lines, refused, steep_trades, swatches, with_job, with_tool,
 }
 
 test "limit reads a file or standard input, for the chosen paper" with scenarios {
@@ -20,42 +20,8 @@ test "limit reads a file or standard input, for the chosen paper" with scenarios
   })
 }
 
-test "limit stops at a line that isn't a color" with scenarios {
-  with_tool(() => {
-    message = "standard input: line 3: expected C,M,Y,K, each from 0 to 255"
-    expect run_command("limit printer --paper plain", input: "1,2,3,4\n\n1,2,3,256\n5,6,7,8\n")
-      == CommandResult { ..refused(1, message), stdout: "1,2,3,4\n" }
-  })
-}
-
 test "limit needs a paper" with scenarios {
   with_tool(() => { expect run_command("limit printer").exit_code == 2 })
-}
-
-test "a comment doesn't swallow the colors after a lone CR" with scenarios {
-  with_tool(() => {
-    write_file("mac", "# swatches\r255,255,255,255\r200,200,200,200\r")
-    refusal = refused(1, "mac: line 1: {lone_cr}")
-    expect run_command("limit printer --paper matte --colors mac") == refusal
-    expect run_command("compare printer --colors mac") == refusal
-    expect run_command("changes printer --paper matte --colors mac")
-      == CommandResult { ..refusal, stdout: heading }
-  })
-}
-
-test "no color is lost, however the lines are laid out" (lines: List<(Color?, Layout)>)
-    with scenarios {
-  var written = "", whole = ""
-  for (color, layout) in lines {
-    written += layout.line(color.map(each => "{each}") else "")
-    if color is some(each) { whole += "{each}\n" }
-  }
-
-  with_tool(() => {
-    write_file("roomy", "paper a 400%\ntrade 0 0\ntrade 255 255\n")
-    result = run_command("limit roomy --paper a", input: written)
-    expect_whole_or_refused(result, lines.map(line => line.1), whole)
-  })
 }
 
 test "a reader of colors that goes away ends the tool with 141" with scenarios {
@@ -217,17 +183,6 @@ test "each paper gets the report that it would get alone" with scenarios {
   })
 }
 
-test "a list with no colors is refused by changes and compare, but not by limit" with scenarios {
-  list = each("#FF0000\n\n#101010\n", "", "\u{feff}")
-  with_tool(() => {
-    write_file("web.txt", list)
-    refusal = refused(1, "web.txt: {no_colors}")
-    expect run_command("changes printer --paper matte --colors web.txt") == refusal
-    expect run_command("compare printer --colors web.txt") == refusal
-    expect run_command("limit printer --paper matte --colors web.txt") == CommandResult {}
-  })
-}
-
 test "a list whose colors don't change still succeeds" with scenarios {
   with_tool(() => {
     write_file("light.txt", "0,0,0,255\n")
@@ -248,13 +203,6 @@ test "--step runs from 1 to 255, and can't be given with --colors" with scenario
   command = each("compare printer", "changes printer --paper matte")
   options = each("--step 0", "--step 256", "--step 5 --colors swatches")
   with_tool(() => { expect run_command("{command} {options}").exit_code == 2 })
-}
-
-test "a profile isn't taken for a list of colors" with scenarios {
-  with_tool(() => {
-    expect run_command("compare printer --colors printer")
-      == refused(1, "printer: line 1: expected C,M,Y,K, each from 0 to 255")
-  })
 }
 
 test "no command takes an option twice, even with the same value" with scenarios {
@@ -288,69 +236,6 @@ test "changes lists only the colors that would print differently" with scenarios
   })
 }
 
-test "a bad line fails the run, even after a batch has been compared" with scenarios {
-  good_lines = each(0, batches.full_size + 1)
-  with_tool(() => {
-    write_file("bad", "0,0,0,0\n".repeat(good_lines) + "1,2,3\n255,255,255,255\n")
-    refusal = refused(1, "bad: line {good_lines + 1}: expected C,M,Y,K, each from 0 to 255")
-    expect run_command("compare printer --colors bad") == refusal
-    expect run_command("changes printer --paper matte --colors bad")
-      == CommandResult { ..refusal, stdout: heading }
-  })
-}
-
-test "a list that can't be read isn't taken for one with no colors" with scenarios {
-  with_tool(() => {
-    refusal = refused(2, "\"x\": no such file or folder")
-    expect run_command("compare printer --colors x") == refusal
-    expect run_command("changes printer --paper matte --colors x")
-      == CommandResult { ..refusal, stdout: heading }
-  })
-}
-
-test "no color is lost or repeated between batches" with scenarios {
-  count = each(batches.full_size - 1, batches.full_size, batches.full_size + 1)
-  with_tool(() => {
-    write_file("dark", "255,255,255,255\n".repeat(count))
-    expect run_command("changes printer --paper matte --colors dark").stdout.count("\n")
-      == count + 1
-  })
-}
-
-fn grid_of(levels: [Amount]) -> List<Color> {
-  var colors = List<Color>()
-  for cyan in levels {
-    for magenta in levels {
-      for yellow in levels {
-        for black in levels { colors.push(cmyk(cyan, magenta, yellow, black)) }
-      }
-    }
-  }
-
-  colors
-}
-
-// A profile in which this paper is `a`, and whose table rises in a straight line to `traded`.
-fn profile_for(paper: Paper, traded: Amount) -> Text {
-  ceiling = paper.ceiling.map(amount => " black {amount}") else ""
-  "paper other 7 black 3\npaper a {paper.limit}{ceiling}\ntrade 0 0\ntrade 255 {traded}\n"
-}
-
-// What `changes` should print, for a table that rises in a straight line to `traded`.
-fn listing(colors: [Color], paper: Paper, traded: Amount) -> CommandResult {
-  trades = table_of([(0, 0), (255, traded)])
-  var stdout: Text = heading
-  for color in colors {
-    by_old = old_model(color, paper.limit)
-    by_new = limiter.limit_color(color, paper, trades)
-    if by_old != by_new {
-      stdout.add("{color}\t{by_old}\t{by_new}\t{inks.distance(by_old, by_new)}\n")
-    }
-  }
-
-  CommandResult { stdout }
-}
-
 test "changes and compare sample the grid that --step asks for" with scenarios {
   grids: List<(Step, List<Amount>)> = [
     (255, [0, 255]),
@@ -367,26 +252,6 @@ test "changes and compare sample the grid that --step asks for" with scenarios {
     write_file("grid", list_of(colors))
     expect run_command("compare printer --step {step}")
       == run_command("compare printer --colors grid")
-  })
-}
-
-test "a comparison succeeds just when there's a color to compare" (lines: List<(Color?, Bool)>)
-    with scenarios {
-  written = lines.map(((color, has_comment)) => {
-    Layout { has_comment, ending: :lf }.line(color.map(each => "{each}") else " ")
-  })
-
-  colors = lines.filter_map(line => line.0)
-  with_tool(() => {
-    write_file("list", written.join(""))
-    listed = run_command("changes printer --paper matte --colors list")
-    reported = run_command("compare printer --paper matte --colors list")
-    if colors.is_empty() {
-      expect listed == refused(1, "list: {no_colors}") and reported == listed
-    } else {
-      expect listed == listing(colors, paper_of(612), 255)
-      expect reported.exit_code == 0 and reported.stdout.contains("sampled: {colors.size}\n")
-    }
   })
 }
 
@@ -1064,13 +929,5 @@ test "no help offers standard output, or says twice what `-` is" with scenarios 
         .filter(line => line.contains("--pages"))
         .map(line => line.count("standard input"))
       == [1]
-  })
-}
-
-test "whatever a list holds, it's accepted or has a mistake" (ending: List<u8>) with scenarios {
-  with_tool(() => {
-    write_file("odd", concat([swatches, ending]))
-    result = run_command("limit printer --paper matte --colors odd")
-    expect result.exit_code == if result.stderr.is_empty() { 0 } else { 1 }
   })
 }
