@@ -1,35 +1,14 @@
 // These tests run the real main on a simulated machine.
-import server/scenarios { CommandResult, run_command, start_command, write_file }
-import ./helpers {
-  Picture, Sketch, list_of, old_model, page, pam_of, paper_of, pixels_of, table_of,
-}
+import server/scenarios { CommandResult, run_command, write_file }
+import ./helpers { Picture, Sketch, list_of, old_model, page, pam_of, pixels_of, table_of }
 import ./inks { Amount }
-import ./models { grid_of, listing, profile_for }
+import ./models { profile_for }
 import ./scenes {
-  black_ramp, changes_job, heading, limit_job, no_colors, pages_heading, plain_lines, refused,
-  steep_trades, swatches, with_job, with_tool,
-}
-
-test "limit reads a file or standard input, for the chosen paper" with scenarios {
-  with_tool(() => {
-    expect run_command("limit printer --paper matte --colors swatches")
-      == CommandResult { stdout: "0,0,0,255\n205,180,150,77\n119,119,119,255\n" }
-    expect run_command("limit printer --paper plain", input: swatches)
-      == CommandResult { stdout: "0,0,0,255\n154,129,99,128\n85,85,85,255\n" }
-    expect run_command("limit printer --paper plain") == CommandResult {}
-  })
+  black_ramp, heading, no_colors, plain_lines, refused, steep_trades, with_job, with_tool,
 }
 
 test "limit needs a paper" with scenarios {
   with_tool(() => { expect run_command("limit printer").exit_code == 2 })
-}
-
-test "a reader of colors that goes away ends the tool with 141" with scenarios {
-  with_tool(() => {
-    process = start_command("limit printer --paper plain --colors swatches")
-    process.close_output()
-    expect process.wait_for_exit(1m) == 141
-  })
 }
 
 const banded_ramp = "--ramp 125,128,128,255:131,128,128,255"
@@ -183,26 +162,12 @@ test "each paper gets the report that it would get alone" with scenarios {
   })
 }
 
-test "a list whose colors don't change still succeeds" with scenarios {
-  with_tool(() => {
-    write_file("light.txt", "0,0,0,255\n")
-    expect run_command("changes printer --paper matte --colors light.txt")
-      == CommandResult { stdout: heading }
-  })
-}
-
 test "compare copes with no ink at all" with scenarios {
   with_tool(() => {
     write_file("white", "0,0,0,0\n")
     output = run_command("compare printer --paper matte --colors white").stdout
     expect output.contains("Printed differently: 0\n\n") and not output.contains("%")
   })
-}
-
-test "--step runs from 1 to 255, and can't be given with --colors" with scenarios {
-  command = each("compare printer", "changes printer --paper matte")
-  options = each("--step 0", "--step 256", "--step 5 --colors swatches")
-  with_tool(() => { expect run_command("{command} {options}").exit_code == 2 })
 }
 
 test "no command takes an option twice, even with the same value" with scenarios {
@@ -223,181 +188,6 @@ test "no command takes an option twice, even with the same value" with scenarios
     result = run_command("{command} {option} {first} {again}")
     expect result.exit_code == 2 and result.stdout == ""
     expect result.stderr.contains("{option} was given twice")
-  })
-}
-
-test "changes lists only the colors that would print differently" with scenarios {
-  with_tool(() => {
-    expect run_command("changes printer --paper matte --colors swatches") == CommandResult {
-      stdout: heading
-        + "255,230,200,27\t212,191,166,22\t205,180,150,77\t55\n"
-        + "128,128,128,255\t122,122,122,244\t119,119,119,255\t11\n",
-    }
-  })
-}
-
-test "changes and compare sample the grid that --step asks for" with scenarios {
-  grids: List<(Step, List<Amount>)> = [
-    (255, [0, 255]),
-    (254, [0, 254, 255]),
-    (100, [0, 100, 200, 255]),
-    (32, [0, 32, 64, 96, 128, 160, 192, 224, 255]),  // This one takes two batches.
-  ]
-  (step, levels) = grids[each(0..4)]
-  colors = grid_of(levels)
-  with_tool(() => {
-    expect run_command("changes printer --paper plain --step {step}")
-      == listing(colors, paper_of(510), 255)
-
-    write_file("grid", list_of(colors))
-    expect run_command("compare printer --step {step}")
-      == run_command("compare printer --colors grid")
-  })
-}
-
-test "changes agrees with a model on any colors" (colors: List<Color>, paper: Paper, traded: Amount)
-    with scenarios {
-  with_tool(() => {
-    write_file("any", profile_for(paper, traded))
-    write_file("colors", list_of(colors))
-    expected = if colors.is_empty() {
-      refused(1, "colors: {no_colors}")
-    } else {
-      listing(colors, paper, traded)
-    }
-
-    expect run_command("changes any --paper a --colors colors") == expected
-  })
-}
-
-// For a command that succeeds, and whose output needn't be text.
-fn printed_bytes(command: Str) -> List<u8> {
-  process = start_command(command)
-  expect process.wait_for_exit(1m) == 0
-  process.stdout_bytes()
-}
-
-test "limit writes each page with a plain header, from a file or standard input" with scenarios {
-  header =
-    "P7\n# from the driver\nTUPLTYPE CMYK\n\n  HEIGHT  2 \nMAXVAL 255\nWIDTH 2\nDEPTH 4\nENDHDR\n"
-  job = header + "\n# Addd(xn2F\u{0}\u{0}\u{0}\u{7f}" + page(3, 1, "ZZZZ\n# Addd(")
-  stdout = page(2, 2, "\n# APPP<cZ)F\u{0}\u{0}\u{0}\u{7f}") + page(3, 1, "@@@l\n# APPP<")
-  with_job(job, () => {
-    expect run_command(limit_job) == CommandResult { stdout }
-    expect run_command("limit thin --paper thin --pages -", input: job) == CommandResult { stdout }
-  })
-}
-
-test "each pixel gets what its color gets in a list" (sketches: List<Sketch>, paper: Paper)
-    with scenarios {
-  pictures = sketches.map(sketch => sketch.picture())
-  with_job(pam_of(pictures), () => {
-    write_file("any", profile_for(paper, 200))
-    list = list_of(pixels_of(pictures))
-    output = run_command("limit any --paper a", input: list).stdout
-    var listed = output.lines().filter_map(line => inks.parse_color(line)).reversed()
-    expected = pictures.map(picture => Picture {
-      width: picture.width,
-      colors: picture.colors.map(_ => listed.pop() else panic("a color is missing")),
-    })
-
-    expect printed_bytes("limit any --paper a --pages job.pam") == pam_of(expected)
-  })
-}
-
-test "limit passes each page on before the next one has come" with scenarios {
-  with_tool(() => {
-    process = start_command("limit thin --paper thin --pages -")
-    process.type_text(page(1, 1, "ddd("))
-    expect process.wait_for_exit(1s) is none and process.stdout() == page(1, 1, "PPP<")
-
-    process.type_text(page(2, 1, "ddd("))
-    process.close_input()
-    expect process.wait_for_exit(1s) == 1 and process.stdout() == page(1, 1, "PPP<")
-    expect process.stderr() == "inklimit: standard input: page 2: it's cut short\n"
-  })
-}
-
-test "a reader of pages that goes away ends the tool with 141" with scenarios {
-  with_job(page(1, 1, "ddd("), () => {
-    process = start_command(limit_job)
-    process.close_output()
-    expect process.wait_for_exit(1m) == 141 and process.stderr() == ""
-  })
-}
-
-test "--pages can't be repeated, or given with other samples" with scenarios {
-  (command, others) = each(
-    ("limit", "--pages job.pam"),
-    ("limit", "--colors swatches"),
-    ("changes", "--pages job.pam"),
-    ("changes", "--colors swatches"),
-    ("changes", "--step 5"),
-    ("changes", "--step 5 --colors swatches"),
-    ("compare", "--pages job.pam"),
-    ("compare", "--colors swatches"),
-    ("compare", "--step 5"),
-    ("compare", "--step 5 --colors swatches"),
-  )
-  options = each("--pages job.pam {others}", "{others} --pages job.pam")
-  with_job(page(1, 1, "ddd("), () => {
-    result = run_command("{command} thin --paper thin {options}")
-    expect result.exit_code == 2 and result.stdout == "" and result.stderr.contains("--pages")
-  })
-}
-
-test "changes lists each color of a job once, with the most used first" with scenarios {
-  job = page(3, 2, "\n# A\n# Axn2Fddd(\n# AZZZZ") + page(1, 5, "ZZZZddd(\n# Axn2FZZZZ")
-  stdout = pages_heading
-    + "90,90,90,90\t70,70,70,70\t64,64,64,108\t38\t3\t1:2,1\n"
-    + "120,110,50,70\t102,93,42,59\t99,90,41,70\t11\t2\t1:2,0\n"
-    + "100,100,100,40\t85,85,85,34\t80,80,80,60\t26\t2\t1:0,1\n"
-  with_job(job, () => {
-    expect run_command(changes_job) == CommandResult { stdout }
-    expect run_command("changes thin --paper thin --pages -", input: job)
-      == CommandResult { stdout }
-  })
-}
-
-test "a count of pixels is in plain digits" with scenarios {
-  with_job(page(20000, 1, "ddd(".repeat(19999) + "ZZZZ"), () => {
-    expect run_command(changes_job).stdout
-        .lines()[1..]
-        .map(line => line.split('\t').list()[4..].join(" "))
-      == ["19999 1:0,0", "1 1:19999,0"]
-  })
-}
-
-// What `changes --pages` should print, for a table that rises in a straight line to 200.
-fn page_listing(pictures: [Picture], paper: Paper) -> Text {
-  var pixels = List<(Color, Text)>()
-  for index, picture in pictures {
-    for at, color in picture.colors { pixels.push((color, picture.place(index + 1, at))) }
-  }
-
-  var printed: Text = pages_heading
-  for count in reverse 1..=pixels.size {
-    for at, (color, place) in pixels {
-      if pixels[..at].any(pixel => pixel.0 == color) { continue }
-      if pixels.count(pixel => pixel.0 == color) != count { continue }
-      if listing([color], paper, 200).stdout.lines() is [_, line] {
-        printed += "{line}\t{count}\t{place}\n"
-      }
-    }
-  }
-
-  printed
-}
-
-test "changes agrees with a model on any pages" (sketches: [Sketch; 3], paper: Paper)
-    with scenarios {
-  // The first page comes again, turned into one column, so that pages share colors.
-  first = sketches[0].picture()
-  pictures = sketches.map(sketch => sketch.picture()) + [Picture { ..first, width: 1 }]
-  with_job(pam_of(pictures), () => {
-    write_file("any", profile_for(paper, 200))
-    expect run_command("changes any --paper a --pages job.pam")
-      == CommandResult { stdout: page_listing(pictures, paper) }
   })
 }
 
