@@ -51,6 +51,15 @@ test "a bad line fails the run, even after a batch has been compared" with scena
   })
 }
 
+test "changes prints its heading, even if the first color is bad" with scenarios {
+  with_tool(() => {
+    write_file("bad", "# swatches\n\n255,255,255,256\n255,255,255,255\n")
+    refusal = refused(1, "bad: line 3: expected C,M,Y,K, each from 0 to 255")
+    expect run_command("changes thin --paper matte --colors bad")
+      == CommandResult { ..refusal, stdout: heading }
+  })
+}
+
 test "a profile isn't taken for a list of colors" with scenarios {
   with_tool(() => {
     expect run_command("compare printer --colors printer")
@@ -66,6 +75,15 @@ test "a comment doesn't swallow the colors after a lone CR" with scenarios {
     expect run_command("compare printer --colors mac") == refusal
     expect run_command("changes printer --paper matte --colors mac")
       == CommandResult { ..refusal, stdout: heading }
+  })
+}
+
+test "limit prints the colors before a comment that runs past a lone CR" with scenarios {
+  input = "255,230,200,27\r\n# old swatches\r255,255,255,255\n0,0,0,255\n"
+  with_tool(() => {
+    refusal = refused(1, "standard input: line 2: {lone_cr}")
+    expect run_command("limit thin --paper matte", input: input)
+      == CommandResult { ..refusal, stdout: "205,180,150,77\n" }
   })
 }
 

@@ -90,6 +90,14 @@ test "limit, changes and a compare that fails give no warning" with scenarios {
   })
 }
 
+test "compare gives no warning if a page is cut short" with scenarios {
+  with_tool(() => {
+    write_file("steep", "paper thin 300\n{steep_trades}")
+    expect run_command("compare steep --pages -", input: page(1, 1, "ddd(") + page(2, 1, "ZZZZXXX"))
+      == refused(1, "standard input: page 2: it's cut short")
+  })
+}
+
 test "compare shows a band that the table makes the new limiter draw" with scenarios {
   with_tool(() => {
     write_file("cliff", "paper a 450\ntrade 0 0\ntrade 199 0\ntrade 200 40\ntrade 255 40\n")

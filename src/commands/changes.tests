@@ -3,7 +3,9 @@ import ../helpers { Picture, Sketch, list_of, page, pam_of }
 import ../inks { Amount, Color }
 import ../models { listing, profile_for }
 import ../profile { Paper }
-import ../scenes { changes_job, heading, no_colors, pages_heading, refused, with_job, with_tool }
+import ../scenes {
+  changes_job, example_trades, heading, no_colors, pages_heading, refused, with_job, with_tool,
+}
 
 test "changes lists only the colors that would print differently" with scenarios {
   with_tool(() => {
@@ -12,6 +14,25 @@ test "changes lists only the colors that would print differently" with scenarios
         + "255,230,200,27\t212,191,166,22\t205,180,150,77\t55\n"
         + "128,128,128,255\t122,122,122,244\t119,119,119,255\t11\n",
     }
+  })
+}
+
+test "changes lists a grid's colors in rising order" with scenarios {
+  stdout = heading
+    + "200,200,255,255\t193,193,247,247\t196,196,251,255\t8\n"
+    + "200,255,200,255\t193,247,193,247\t196,251,196,255\t8\n"
+    + "200,255,255,200\t193,247,247,193\t195,250,250,205\t12\n"
+    + "200,255,255,255\t181,231,231,231\t178,233,233,255\t24\n"
+    + "255,200,200,255\t247,193,193,247\t251,196,196,255\t8\n"
+    + "255,200,255,200\t247,193,247,193\t250,195,250,205\t12\n"
+    + "255,200,255,255\t231,181,231,231\t233,178,233,255\t24\n"
+    + "255,255,200,200\t247,247,193,193\t250,250,195,205\t12\n"
+    + "255,255,200,255\t231,231,181,231\t233,233,178,255\t24\n"
+    + "255,255,255,200\t231,231,231,181\t222,222,222,233\t52\n"
+    + "255,255,255,255\t224,224,224,224\t215,215,215,255\t31\n"
+  with_tool(() => {
+    write_file("film", "paper film 900\n{example_trades}")
+    expect run_command("changes film --paper film --step 200") == CommandResult { stdout }
   })
 }
 

@@ -112,6 +112,32 @@ test "compare counts each pixel, and gives each page a row of jumps" with scenar
   })
 }
 
+test "compare finds a jump down a page that's one pixel wide" with scenarios {
+  expected = """
+    == thin, limit 300 ==
+    Largest jump in one ink   old  at             new  at
+    120,120,120,0:90,90,90,0    8  106,106,106,0    2  118,118,118,0
+    page 1                      8  1:0,4            2  1:0,2
+
+    Colors sampled: 5
+    Over the limit: 5
+    Printed differently: 5
+    Largest difference in one ink: 11, at 107,107,107,0 (old 91,91,91,0, new 96,96,96,11)
+
+    Ink      unlimited    old    new  saved vs unlimited  saved vs old
+    colored      1,575  1,443  1,458          117 (7.4%)   -15 (-1.0%)
+    black            0      0     39                 -39           -39
+    all          1,575  1,443  1,497           78 (5.0%)   -54 (-3.7%)
+
+    """
+  job = page(1, 5, "ggg\u{0}hhh\u{0}iii\u{0}jjj\u{0}kkk\u{0}")
+  ramp = "--ramp 120,120,120,0:90,90,90,0"
+  with_tool(() => {
+    expect run_command("compare thin --paper thin {ramp} --pages -", input: job)
+      == CommandResult { stdout: expected }
+  })
+}
+
 // The size and the place that `compare` should print, for a limiter that prints as `print` does.
 fn page_jump(number: Int, picture: Picture, print: fn(Color) -> Color) -> Text {
   Picture { width, colors } = picture

@@ -3,7 +3,7 @@ import ../helpers { Picture, Sketch, list_of, page, pam_of, pixels_of }
 import ../inks
 import ../models { profile_for }
 import ../profile { Paper }
-import ../scenes { limit_job, swatches, with_job, with_tool }
+import ../scenes { example_trades, limit_job, swatches, with_job, with_tool }
 
 test "limit reads a file or standard input, for the chosen paper" with scenarios {
   with_tool(() => {
@@ -12,6 +12,15 @@ test "limit reads a file or standard input, for the chosen paper" with scenarios
     expect run_command("limit printer --paper plain", input: swatches)
       == CommandResult { stdout: "0,0,0,255\n154,129,99,128\n85,85,85,255\n" }
     expect run_command("limit printer --paper plain") == CommandResult {}
+  })
+}
+
+test "limit cuts black on a paper that can't take one solid ink" with scenarios {
+  input = "0,0,0,255\n90,0,10,255\n0,0,0,200\n255,255,0,1\n255,255,255,0\n201,0,0,0\n"
+  stdout = "0,0,0,200\n0,0,0,200\n0,0,0,200\n99,99,0,1\n16,16,16,150\n200,0,0,0\n"
+  with_tool(() => {
+    write_file("tissue", "paper tissue 200\n{example_trades}")
+    expect run_command("limit tissue --paper tissue", input: input) == CommandResult { stdout }
   })
 }
 
