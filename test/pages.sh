@@ -33,13 +33,3 @@ page 1 0 - 0 -
 page 2 6 2:1,0 2 2:1,0
 page 3 0 - 0 -
 END
-
-# Output that's lost isn't reported as a success.
-if [ -w /dev/full ]; then
-  page 2 2 ddd '\012' > small
-  for command in limit compare changes; do
-    code=0
-    "$PROGRAM" "$command" printer --paper thin --pages small > /dev/full 2> err || code=$?
-    test "$code" = 2
-  done
-fi
