@@ -5,14 +5,17 @@ import sockets
 import tasks
 import unix
 import ./batches { Batch }
-import ./comments
+import ./color_list { each_color }
+import ./failure { Failure }
 import ./inks { Color }
+import ./job { Job, has_read_pages, pixels_read }
 import ./limiter
 import ./page_changes { PageChanges }
 import ./page_jumps { PageJumps }
 import ./pages { Page }
 import ./pam
 import ./profile { Paper, Profile }
+import ./profile_file { find_paper, is_for_paper, read_profile }
 import ./ramps { NamedRamp, Ramp }
 import ./report
 import ./samples { Step, Tally }
@@ -72,77 +75,14 @@ LimitOptions is cli.Cli {
   paper as "--paper NAME", colors as "--colors FILE", pages as "--pages FILE"
 }
 
-type Failure = bad_file(LogLine) | no_colors(LogLine) | unknown_paper(LogLine)
-
-fn read_profile(file: cli.File) -> Profile {
-  bytes = io.read(file.path())
-
-  // A cut can split a character, so a last line with no ending is left for `parse` to refuse.
-  ended_lines = bytes[..bytes.find_last('\n') else 0]
-  if ended_lines.utf8() is none { fail Failure.bad_file("{file}: it isn't UTF-8 text") }
-
-  profile.parse(bytes.utf8_lossy()) catch profile.Mistake(mistake) {
-    line_number = mistake.line_number else fail Failure.bad_file("{file}: {mistake.message}")
-    fail Failure.bad_file("{file}: line {line_number}: {mistake.message}")
-  }
-}
-
-fn find_paper(papers: [Paper], name: Str) -> Paper {
-  claim succeeds == papers.any(paper => paper.name == name)
-  claim if succeeds { result.name == name and papers.has(result) }
-
-  papers.first_where(paper => paper.name == name) else {
-    names = papers.map(paper => paper.name).join(", ")
-    fail Failure.unknown_paper("there's no paper named {name}, only {names}")
-  }
-}
-
-// Whether these are the profile's own table, and its paper with that name.
-spec fn is_for_paper(paper: Paper, trades: TradeTable, printer: Profile, name: Str) -> Bool {
-  trades == printer.trades and printer.papers.has(paper) and paper.name == name
-}
-
 // Whether at least one color was sampled, and the grid that was asked for if there's no file.
 spec fn has_sampled(file: cli.File?, step: Step?) -> Bool {
   batches.handed_over().size > 0
     and if file is none { batches.handed_over() == samples.grid(step else 15) } else { true }
 }
 
-// The colors of all the pixels that have been read, in order.
-spec fn pixels_read() -> [Color] {
-  pam.read_page.calls.flat_map(call => if call.result is some(some(page)) {
-    page.colors()
-  } else {
-    []
-  })
-}
-
-// Whether at least one page was read, and then the end of the file.
-spec fn has_read_pages() -> Bool { pixels_read().size > 0 and last pam.read_page returned none }
-
 fn chosen_papers(printer: Profile, name: Text?) -> List<Paper> {
   if name is some(only) { [find_paper(printer.papers, only)] } else { printer.papers }
-}
-
-// Reads standard input if there's no file.
-fn each_color<E>(file: cli.File?, visit: fn(Color) fails E) {
-  source: LogLine = if file is some(named) { "{named}" } else { "standard input" }
-  var line_number = 0
-  io.reader_or_stdin(file?.path()).each_line(line => {
-    line_number += 1
-    if comments.hides_a_line(line) {
-      fail Failure.bad_file("{source}: line {line_number}: {comments.hidden_line_message}")
-    }
-
-    (content, _) = line.cut('#')
-    if content.trim().is_empty() { return }
-
-    color = inks.parse_color(content) else fail Failure.bad_file(
-      "{source}: line {line_number}: expected C,M,Y,K, each from 0 to 255"
-    )
-
-    visit(color)
-  })
 }
 
 fn each_batch<E>(file: cli.File?, step: Step?, visit: fn([Color]) fails E | io.Error) {
@@ -165,27 +105,6 @@ fn each_batch<E>(file: cli.File?, step: Step?, visit: fn([Color]) fails E | io.E
     samples.each_on_grid(step else default_step, visit)
     proof samples.grid_has_each_color_once(step else default_step, inks.cmyk(0, 0, 0, 0))
   }
-}
-
-// A file of pages that's being read.
-type Job { input: io.Reader, name: LogLine, pages_read: Size = 0 }
-
-fn Job.open(file: cli.FileOrDash) -> Job {
-  name: LogLine = if file.file() is some(named) { "{named}" } else { "standard input" }
-  Job { input: io.reader_or_stdin(file.path()), name }
-}
-
-fn Job.next_page(edit self) -> Page? {
-  page = pam.read_page(edit @input) catch pam.Problem(problem) {
-    fail Failure.bad_file("{@name}: page {@pages_read + 1}: {problem.message}")
-  }
-
-  if page is not none { @pages_read += 1 }
-  page
-}
-
-fn Job.fail_if_empty(self) {
-  if @pages_read == 0 { fail Failure.no_colors("{@name}: there are no colors in it") }
 }
 
 // A cancel only stops this before the page's first byte.
