@@ -1,19 +1,14 @@
 // inklimit: reads the command line and the files, and prints the results.
 import cli
 import io
-import sockets
-import tasks
-import unix
 import ./batches { Batch }
 import ./color_list { each_color }
+import ./commands/limit
 import ./failure { Failure }
 import ./inks { Color }
 import ./job { Job, has_read_pages, pixels_read }
-import ./limiter
 import ./page_changes { PageChanges }
 import ./page_jumps { PageJumps }
-import ./pages { Page }
-import ./pam
 import ./profile { Paper, Profile }
 import ./profile_file { find_paper, is_for_paper, read_profile }
 import ./ramps { NamedRamp, Ramp }
@@ -22,19 +17,12 @@ import ./samples { Step, Tally }
 import ./trade_table { TradeTable }
 
 const default_step = 15
-const time_to_finish_page = 30s  // after a signal
 
 // Limits the total ink in CMYK colors, and compares the results with the driver's old limiter.
 type Command =
-  | limit(profile: cli.File, LimitOptions)      // print each color as the new limiter leaves it
+  | limit(profile: cli.File, limit.Options)     // print each color as the new limiter leaves it
   | compare(profile: cli.File, CompareOptions)  // report the largest jumps and the ink saved
   | changes(profile: cli.File, ChangesOptions)  // list the colors that would print differently
-
-data LimitOptions {
-  paper: Text,             // one of the profile's papers
-  colors: cli.File?,       // a C,M,Y,K on each line (default: standard input)
-  pages: cli.FileOrDash?,  // limit these CMYK pages in PAM format instead (- is standard input)
-} where pages is none or colors is none, "--pages and --colors can't be used together"
 
 data CompareOptions {
   paper: Text?,            // one of the profile's papers (default: each of them)
@@ -71,10 +59,6 @@ CompareOptions is cli.Cli {
   pages as "--pages FILE"
 }
 
-LimitOptions is cli.Cli {
-  paper as "--paper NAME", colors as "--colors FILE", pages as "--pages FILE"
-}
-
 // Whether at least one color was sampled, and the grid that was asked for if there's no file.
 spec fn has_sampled(file: cli.File?, step: Step?) -> Bool {
   batches.handed_over().size > 0
@@ -105,53 +89,6 @@ fn each_batch<E>(file: cli.File?, step: Step?, visit: fn([Color]) fails E | io.E
     samples.each_on_grid(step else default_step, visit)
     proof samples.grid_has_each_color_once(step else default_step, inks.cmyk(0, 0, 0, 0))
   }
-}
-
-// A cancel only stops this before the page's first byte.
-fn write_whole_page(page: Page) {
-  header = pam.header(page)
-  io.write_stdout(header.bytes[..1])
-  tasks.uncanceled(forever, () => {
-    io.write_stdout(header.bytes[1..])
-    io.write_stdout(page.bytes)
-  })
-}
-
-// Returns the signal that the run has to end by, if any. Signals are caught only here, so at any
-// other time they end the run at once.
-fn print_page(page: Page) -> unix.SignalKind? {
-  (is_closed, received) = sockets.until_signal([:int, :term], time_to_finish_page, () => {
-    write_whole_page(page) catch e {
-      if e.reason is :closed { return true }
-      if e.reason is not :canceled { fail e }
-    }
-
-    false
-  })
-
-  if received is none and is_closed { :pipe } else { received }
-}
-
-fn limit_pages(file: cli.FileOrDash, paper: Paper, trades: TradeTable) {
-  var job = Job.open(file)
-  loop {
-    var page = job.next_page() else break
-    page.limit(paper, trades)
-    if print_page(page) is some(signal) { return Signals.exit_with_signal(signal) }
-  }
-}
-
-fn limit_colors(printer: Profile, options: LimitOptions) {
-  claim before limiter.limit_color(_, paper, trades) {
-    is_for_paper(paper, trades, printer, options.paper)
-  }
-
-  paper = find_paper(printer.papers, options.paper)
-  if options.pages is some(file) { return limit_pages(file, paper, printer.trades) }
-
-  io.with_stdout(add => each_color(options.colors, color => {
-    add("{limiter.limit_color(color, paper, printer.trades)}\n")
-  }))
 }
 
 // All the papers share one pass over the samples, since a pipe can only be read once.
@@ -287,7 +224,7 @@ fn list_changes(printer: Profile, options: ChangesOptions) {
 
 fn run(command: Command) {
   match command {
-    :limit(file, options) => limit_colors(read_profile(file), options)
+    :limit(file, options) => limit.run(read_profile(file), options)
     :compare(file, options) => compare(read_profile(file), options)
     :changes(file, options) => list_changes(read_profile(file), options)
   }
