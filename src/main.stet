@@ -1,28 +1,25 @@
 // inklimit: reads the command line and the files, and prints the results.
 import cli
 import io
-import ./batches { Batch }
-import ./color_list { each_color }
+import ./commands/changes
 import ./commands/limit
 import ./failure { Failure }
 import ./inks { Color }
 import ./job { Job, has_read_pages, pixels_read }
-import ./page_changes { PageChanges }
 import ./page_jumps { PageJumps }
 import ./profile { Paper, Profile }
-import ./profile_file { find_paper, is_for_paper, read_profile }
+import ./profile_file { find_paper, read_profile }
 import ./ramps { NamedRamp, Ramp }
 import ./report
 import ./samples { Step, Tally }
+import ./sampling { each_batch, has_sampled }
 import ./trade_table { TradeTable }
-
-const default_step = 15
 
 // Limits the total ink in CMYK colors, and compares the results with the driver's old limiter.
 type Command =
-  | limit(profile: cli.File, limit.Options)     // print each color as the new limiter leaves it
-  | compare(profile: cli.File, CompareOptions)  // report the largest jumps and the ink saved
-  | changes(profile: cli.File, ChangesOptions)  // list the colors that would print differently
+  | limit(profile: cli.File, limit.Options)      // print each color as the new limiter leaves it
+  | compare(profile: cli.File, CompareOptions)   // report the largest jumps and the ink saved
+  | changes(profile: cli.File, changes.Options)  // list the colors that would print differently
 
 data CompareOptions {
   paper: Text?,            // one of the profile's papers (default: each of them)
@@ -35,21 +32,7 @@ data CompareOptions {
     "--pages can't be used with --step or --colors",
     step is none or colors is none, "--step and --colors can't be used together"
 
-data ChangesOptions {
-  paper: Text,             // one of the profile's papers
-  step: Step?,             // sample every Nth amount of each ink (default: 15)
-  colors: cli.File?,       // sample this file's colors instead
-  pages: cli.FileOrDash?,  // sample these CMYK pages in PAM format instead (- is standard input)
-}
-  where pages is none or (step is none and colors is none),
-    "--pages can't be used with --step or --colors",
-    step is none or colors is none, "--step and --colors can't be used together"
-
 Command is cli.Cli
-
-ChangesOptions is cli.Cli {
-  paper as "--paper NAME", step as "--step N", colors as "--colors FILE", pages as "--pages FILE"
-}
 
 CompareOptions is cli.Cli {
   paper as "--paper NAME",
@@ -59,36 +42,8 @@ CompareOptions is cli.Cli {
   pages as "--pages FILE"
 }
 
-// Whether at least one color was sampled, and the grid that was asked for if there's no file.
-spec fn has_sampled(file: cli.File?, step: Step?) -> Bool {
-  batches.handed_over().size > 0
-    and if file is none { batches.handed_over() == samples.grid(step else 15) } else { true }
-}
-
 fn chosen_papers(printer: Profile, name: Text?) -> List<Paper> {
   if name is some(only) { [find_paper(printer.papers, only)] } else { printer.papers }
-}
-
-fn each_batch<E>(file: cli.File?, step: Step?, visit: fn([Color]) fails E | io.Error) {
-  claim if succeeds { has_sampled(file, step) }
-
-  if file is some(list) {
-    var batch = Batch.new(), has_colors = false
-    each_color(file, color => {
-      has_colors = true
-      batch.add(color, visit)
-    })
-
-    if not has_colors {
-      fail Failure.no_colors("{list}: there are no colors in it (`#` starts a comment)")
-    }
-
-    prove batches.handed_over().size + batch.waiting.size > 0
-    batch.finish(visit)
-  } else {
-    samples.each_on_grid(step else default_step, visit)
-    proof samples.grid_has_each_color_once(step else default_step, inks.cmyk(0, 0, 0, 0))
-  }
 }
 
 // All the papers share one pass over the samples, since a pipe can only be read once.
@@ -178,55 +133,11 @@ fn compare(printer: Profile, options: CompareOptions) {
   })
 }
 
-fn list_page_changes(file: cli.FileOrDash, paper: Paper, trades: TradeTable) {
-  claim if succeeds { has_read_pages() }
-  claim before PageChanges.each_by_use(listed, _) { listed.colors() == pixels_read() }
-
-  var job = Job.open(file), changes = PageChanges.new()
-  while job.next_page() is some(page) {
-    invariant (job.pages_read > 0) == (pixels_read().size > 0)
-    invariant changes.colors() == pixels_read()
-
-    changes.add_page(job.pages_read, page, paper, trades)
-  }
-
-  job.fail_if_empty()
-  io.with_stdout(add => {
-    add(report.used_change_heading)
-    changes.each_by_use(change => add(report.used_change_line(change)))
-  })
-}
-
-fn list_changes(printer: Profile, options: ChangesOptions) {
-  claim if succeeds and options.pages is none { has_sampled(options.colors, options.step) }
-  claim if succeeds and options.pages is not none { has_read_pages() }
-  claim before samples.outcomes(_, paper, trades) {
-    is_for_paper(paper, trades, printer, options.paper)
-  }
-
-  paper = find_paper(printer.papers, options.paper)
-  if options.pages is some(file) { return list_page_changes(file, paper, printer.trades) }
-
-  io.with_stdout(add => {
-    // The heading waits, since a list with no colors is the one case that doesn't get it.
-    var unprinted_heading: Str = report.change_heading
-    each_batch(options.colors, options.step, colors => {
-      add(unprinted_heading)
-      unprinted_heading = ""
-      outcomes = samples.outcomes(colors, paper, printer.trades)
-      for change in samples.changes(outcomes) { add(report.change_line(change)) }
-    }) catch e {
-      if e is not Failure(:no_colors(_)) { add(unprinted_heading) }
-      fail e
-    }
-  })
-}
-
 fn run(command: Command) {
   match command {
     :limit(file, options) => limit.run(read_profile(file), options)
     :compare(file, options) => compare(read_profile(file), options)
-    :changes(file, options) => list_changes(read_profile(file), options)
+    :changes(file, options) => changes.run(read_profile(file), options)
   }
 }
 
