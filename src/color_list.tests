@@ -87,6 +87,14 @@ test "limit prints the colors before a comment that runs past a lone CR" with sc
   })
 }
 
+test "a byte-order mark may only begin a list" with scenarios {
+  with_tool(() => {
+    refusal = refused(1, "standard input: line 2: expected C,M,Y,K, each from 0 to 255")
+    expect run_command("limit printer --paper matte", input: "\u{feff}1,2,3,4\n\u{feff}5,6,7,8\n")
+      == CommandResult { ..refusal, stdout: "1,2,3,4\n" }
+  })
+}
+
 test "whatever a list holds, it's accepted or has a mistake" (ending: List<u8>) with scenarios {
   with_tool(() => {
     write_file("odd", concat([swatches, ending]))

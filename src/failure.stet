@@ -1,3 +1,3 @@
 // Why a run stops, apart from a wrong command line or a failed read or write.
 
-pub type Failure = bad_file(LogLine) | no_colors(LogLine) | unknown_paper(LogLine)
+pub type Failure = bad_file(LogLine) | unknown_paper(LogLine)

@@ -2,7 +2,11 @@
 part of samples
 
 // Black changes fastest, and cyan slowest.
-pub spec fn grid(step: Step) -> [Color] { cubes(levels(step), levels(step)) }
+pub spec fn grid(step: Step) -> [Color] {
+  claim result.size > 0 by { count_in_cubes(cmyk(0, 0, 0, 0), levels(step), levels(step)) }
+
+  cubes(levels(step), levels(step))
+}
 
 spec fn cubes(amounts: [Amount], cyans: [Amount]) -> [Color] {
   cyans.flat_map(cyan => planes(amounts, cyan, amounts))

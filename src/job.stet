@@ -23,7 +23,7 @@ pub fn Job.next_page(edit self) -> Page? {
 }
 
 pub fn Job.fail_if_empty(self) {
-  if @pages_read == 0 { fail Failure.no_colors("{@name}: there are no colors in it") }
+  if @pages_read == 0 { fail Failure.bad_file("{@name}: there are no colors in it") }
 }
 
 // The colors of all the pixels that have been read, in order.

@@ -6,20 +6,24 @@ import ./commands/compare
 import ./commands/limit
 import ./failure { Failure }
 import ./profile_file { read_profile }
+import ./sampling { Sampling }
 
 // Limits the total ink in CMYK colors, and compares the results with the driver's old limiter.
 type Command =
-  | limit(profile: cli.File, limit.Options)      // print each color as the new limiter leaves it
-  | compare(profile: cli.File, compare.Options)  // report the largest jumps and the ink saved
-  | changes(profile: cli.File, changes.Options)  // list the colors that would print differently
+  // print each color as the new limiter leaves it
+  | limit(profile: cli.File, limit.Options)
+  // report the largest jumps and the ink saved
+  | compare(profile: cli.File, compare.Options, Sampling)
+  // list the colors that would print differently
+  | changes(profile: cli.File, changes.Options, Sampling)
 
 Command is cli.Cli
 
 fn run(command: Command) {
   match command {
     :limit(file, options) => limit.run(read_profile(file), options)
-    :compare(file, options) => compare.run(read_profile(file), options)
-    :changes(file, options) => changes.run(read_profile(file), options)
+    :compare(file, options, asked) => compare.run(read_profile(file), options, asked)
+    :changes(file, options, asked) => changes.run(read_profile(file), options, asked)
   }
 }
 
@@ -40,7 +44,7 @@ pub fn main() -> u8 {
 
   run(command) catch e {
     return match e {
-      Failure(:bad_file(message) | :no_colors(message)) => io.report(1, "inklimit: {message}")
+      Failure(:bad_file(message)) => io.report(1, "inklimit: {message}")
       Failure(:unknown_paper(message)) => io.report(2, "inklimit: {message}")
       io.Error(error) => io.report(2, "inklimit: {error}")
     }

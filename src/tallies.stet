@@ -1,77 +1,102 @@
 // Tallies the samples for several papers. They share one pass, since a pipe can only be read once.
 import cli
+import ./batches { handed_over }
+import ./color_list { ColorList }
 import ./inks { Color }
 import ./job { Job, has_read_pages, pixels_read }
 import ./page_jumps { PageJumps }
 import ./profile { Paper }
 import ./samples { Step, Tally }
-import ./sampling { each_batch, has_sampled }
+import ./sampling { Sampling, has_sampled }
 import ./trade_table { TradeTable }
 
-pub spec fn are_tallies_of(tallies: [Tally], papers: [Paper], trades: TradeTable) -> Bool {
-  tallies.size == papers.size and every at, tally in tallies { tally.is_right(papers[at], trades) }
+// What the samples have shown on one paper. Each page that's read adds its jumps.
+pub data Findings { tally: Tally = Tally {}, pages: List<PageJumps> = [] }
+
+spec fn are_tallies_of(found: [Findings], papers: [Paper], trades: TradeTable) -> Bool {
+  found.size == papers.size and every at, each in found { each.tally.is_right(papers[at], trades) }
 }
 
-pub fn tally_samples(
-  papers: [Paper],
-  trades: TradeTable,
-  file: cli.File?,
-  step: Step?,
-) -> List<Tally> {
-  claim if succeeds { has_sampled(file, step) }
+// Returns the findings for each paper, in order.
+pub fn tally_papers(asked: Sampling, papers: [Paper], trades: TradeTable) -> List<Findings> {
+  claim if succeeds { has_sampled(asked) }
   claim if succeeds { are_tallies_of(result, papers, trades) }
 
-  var tallies = papers.map(_ => Tally {})
-  each_batch(file, step, colors => {
-    invariant are_tallies_of(tallies, papers, trades)
+  match asked.source() {
+    :grid(step) => tally_grid(step, papers, trades)
+    :list(file) => tally_list(file, papers, trades)
+    :pages(file) => tally_pages(file, papers, trades)
+  }
+}
 
-    tally_batch(edit tallies, colors, papers, trades)
+fn tally_grid(step: Step, papers: [Paper], trades: TradeTable) -> List<Findings> {
+  claim if succeeds {
+    handed_over() == samples.grid(step) and are_tallies_of(result, papers, trades)
+  }
+
+  var found = papers.map(_ => Findings {})
+  samples.each_on_grid(step, colors => {
+    invariant are_tallies_of(found, papers, trades)
+
+    tally_batch(edit found, colors, papers, trades)
   })
 
-  tallies
+  found
 }
 
-fn tally_batch(edit tallies: List<Tally>, colors: [Color], papers: [Paper], trades: TradeTable) {
-  require tallies.size == papers.size
-  claim if are_tallies_of(old tallies, papers, trades) { are_tallies_of(tallies, papers, trades) }
-  claim tallies.size == papers.size
-  claim every at, tally in tallies { tally.colors() == (old tallies)[at].colors() + colors }
+fn tally_list(file: cli.File, papers: [Paper], trades: TradeTable) -> List<Findings> {
+  claim if succeeds {
+    handed_over().size > 0 and are_tallies_of(result, papers, trades)
+  }
 
-  for at, paper in papers { tallies[at].add_all(colors, paper, trades) }
+  list = ColorList.open(file)
+  list.fail_if_empty()
+
+  var found = papers.map(_ => Findings {})
+  list.each_batch(colors => {
+    invariant are_tallies_of(found, papers, trades)
+
+    tally_batch(edit found, colors, papers, trades)
+  })
+
+  found
 }
 
-// Returns each paper's tally, and each paper's jumps on every page.
-pub fn tally_pages(
-  file: cli.FileOrDash,
-  papers: [Paper],
-  trades: TradeTable,
-) -> (List<Tally>, List<List<PageJumps>>) {
-  claim if succeeds {
-    has_read_pages() and are_tallies_of(result.0, papers, trades)
+fn tally_batch(edit found: List<Findings>, colors: [Color], papers: [Paper], trades: TradeTable) {
+  require found.size == papers.size
+  claim if are_tallies_of(old found, papers, trades) { are_tallies_of(found, papers, trades) }
+  claim found.size == papers.size
+  claim every at, each in found {
+    each.tally.colors() == (old found)[at].tally.colors() + colors
   }
 
+  for at, paper in papers { found[at].tally.add_all(colors, paper, trades) }
+}
+
+fn tally_pages(file: cli.FileOrDash, papers: [Paper], trades: TradeTable) -> List<Findings> {
+  claim if succeeds { has_read_pages() and are_tallies_of(result, papers, trades) }
   claim if succeeds {
-    every tally in result.0 { tally.colors() == pixels_read() }
+    every each in result { each.tally.colors() == pixels_read() }
   }
 
-  var job = Job.open(file)
-  var tallies = papers.map(_ => Tally {}), jumps = papers.map(_ => List<PageJumps>())
+  var job = Job.open(file), found = papers.map(_ => Findings {})
   while job.next_page() is some(page) {
     invariant (job.pages_read > 0) == (pixels_read().size > 0)
-    invariant are_tallies_of(tallies, papers, trades)
-    invariant every tally in tallies { tally.colors() == pixels_read() }
+    invariant are_tallies_of(found, papers, trades)
+    invariant every each in found { each.tally.colors() == pixels_read() }
 
     for at, paper in papers {
-      invariant are_tallies_of(tallies, papers, trades)
-      invariant every each, tally in tallies {
-        pixels_read() == if each < at { tally.colors() } else { tally.colors() + page.colors() }
+      invariant are_tallies_of(found, papers, trades)
+      invariant every index, each in found {
+        pixels_read()
+          == if index < at { each.tally.colors() } else { each.tally.colors() + page.colors() }
       }
 
-      found = page_jumps.tally_page(edit tallies[at], job.pages_read, page, paper, trades)
-      jumps[at].push(found)
+      jumps = page_jumps.tally_page(edit found[at].tally, job.pages_read, page, paper, trades)
+      found[at].pages.push(jumps)
     }
   }
 
   job.fail_if_empty()
-  (tallies, jumps)
+  found
 }
