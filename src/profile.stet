@@ -78,7 +78,18 @@ spec fn is_paper_on(paper: Paper, line: [u8]) -> Bool {
   ends_right and paper.name == words[1] and limit_written(words[2]) == paper.limit
 }
 
+spec fn rows_on(lines: [Str]) -> [Row] { lines.filter_map(line => row_on(line)) }
+
+spec fn are_papers_on(papers: [Paper], lines: [Str]) -> Bool {
+  paper_lines = lines.filter(line => is_paper_line(line))
+  papers.size == paper_lines.size
+    and every at, paper in papers { is_paper_on(paper, paper_lines[at]) }
+}
+
 fn lines_of(text: Str) -> List<Str> { text.trim_prefix("\u{feff}").lines() }
+
+// The lines of a whole file. One that isn't UTF-8 has none.
+spec fn lines_in(file: [u8]) -> List<Str> { lines_of(file.utf8() else "") }
 
 fn parse_limit(word: Str) -> Limit? {
   claim result == limit_written(word)
@@ -139,38 +150,21 @@ fn read_line(line: Str, edit papers: List<Paper>, edit draft: Draft) {
   }
 }
 
-pub fn parse(text: Str) -> Profile {
-  spec lines = lines_of(text)
-  spec paper_lines = lines.filter(line => is_paper_line(line))
-  spec rows = lines.filter_map(line => row_on(line))
+// Whether the file stops inside a line. One with only a byte-order mark has no line to cut.
+fn is_cut_short(file: [u8]) -> Bool {
+  is_empty = file.utf8() is some(text) and lines_of(text).is_empty()
+  not is_empty and not file.ends_with("\n")
+}
 
-  // No line that was cut is ever taken for a whole one.
-  claim if succeeds { text.ends_with("\n") }
-  claim if succeeds { result.trades.rows == rows and result.trades.follows(rows) }
+// Reads the papers and the table's rows, as far as the first mistake.
+fn read_lines(lines: [Str]) -> (List<Paper>, Draft) {
   claim if succeeds {
-    every slope in 0..=solid {
-      if trade_table.rows_have_slope(rows, slope) { result.trades.has_slope(slope) }
-    }
-  }
-
-  claim if succeeds {
-    result.papers.size == paper_lines.size
-      and every at, paper in result.papers { is_paper_on(paper, paper_lines[at]) }
+    are_papers_on(result.0, lines) and result.1.rows == rows_on(lines)
   }
 
   var papers = List<Paper>(), draft = Draft.new()
-  written = lines_of(text)
-  for index, line in written {
-    spec done = lines[..index].filter(each => is_paper_line(each))
-
-    invariant if 0 < index == lines.size { text.ends_with("\n") }
-    invariant draft.rows == lines[..index].filter_map(each => row_on(each))
-    invariant papers.size == done.size
-      and every at, paper in papers { is_paper_on(paper, done[at]) }
-
-    if index == written.size - 1 and not text.ends_with("\n") {
-      fail Mistake { line_number: index + 1, message: Problem.cut_short.message }
-    }
+  for index, line in lines {
+    invariant are_papers_on(papers, lines[..index]) and draft.rows == rows_on(lines[..index])
 
     read_line(line, edit papers, edit draft) catch e {
       message = match e {
@@ -180,6 +174,33 @@ pub fn parse(text: Str) -> Profile {
 
       fail Mistake { line_number: index + 1, message }
     }
+  }
+
+  (papers, draft)
+}
+
+pub fn parse(file: [u8]) -> Profile {
+  spec rows = rows_on(lines_in(file))
+
+  // No line that was cut is ever taken for a whole one.
+  claim if succeeds { file.ends_with("\n") }
+  claim if succeeds { result.trades.rows == rows and result.trades.follows(rows) }
+  claim if succeeds {
+    every slope in 0..=solid {
+      if trade_table.rows_have_slope(rows, slope) { result.trades.has_slope(slope) }
+    }
+  }
+
+  claim if succeeds { are_papers_on(result.papers, lines_in(file)) }
+
+  // Only the lines that have their endings are decoded, since a cut can split a character.
+  ended_size = if file.find_last('\n') is some(at) { at + 1 } else { 0 }
+  text = file[..ended_size].utf8()
+    else fail Mistake { line_number: none, message: "it isn't UTF-8 text" }
+  lines = lines_of(text)
+  (papers, draft) = read_lines(lines)
+  if is_cut_short(file) {
+    fail Mistake { line_number: lines.size + 1, message: Problem.cut_short.message }
   }
 
   if papers.is_empty() {

@@ -3,8 +3,8 @@ const trades = "trade 0 0\ntrade 255 255\n"
 const unknown_line =
   "expected `paper NAME LIMIT`, `paper NAME LIMIT black CEILING` or `trade GRAY BLACK`"
 
-fn mistake_in(text: Str) -> (Int?, Text) {
-  _ = parse(text) catch mistake { return (mistake.line_number, "{mistake.message}") }
+fn mistake_in(file: [u8]) -> (Int?, Text) {
+  _ = parse(file) catch mistake { return (mistake.line_number, "{mistake.message}") }
   (none, "no mistake")
 }
 
@@ -89,6 +89,7 @@ test "damage gives a profile or a mistake, and never a panic" (position: u16, ne
   var input = concat(["paper a 240% # b\npaper b 612\npaper c 612 black 90%\n", trades])
   index = Int(position) % input.size
   if new_byte is some(byte) { input[index] = byte } else { input.truncate(index) }
+  _ = mistake_in(input)
   _ = mistake_in(input.utf8_lossy())
 }
 

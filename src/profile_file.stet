@@ -6,13 +6,7 @@ import ./profile { Paper, Profile }
 import ./trade_table { TradeTable }
 
 pub fn read_profile(file: cli.File) -> Profile {
-  bytes = io.read(file.path())
-
-  // A cut can split a character, so a last line with no ending is left for `parse` to refuse.
-  ended_lines = bytes[..bytes.find_last('\n') else 0]
-  if ended_lines.utf8() is none { fail Failure.bad_file("{file}: it isn't UTF-8 text") }
-
-  profile.parse(bytes.utf8_lossy()) catch profile.Mistake(mistake) {
+  profile.parse(io.read(file.path())) catch profile.Mistake(mistake) {
     line_number = mistake.line_number else fail Failure.bad_file("{file}: {mistake.message}")
     fail Failure.bad_file("{file}: line {line_number}: {mistake.message}")
   }
