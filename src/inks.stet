@@ -14,6 +14,19 @@ pub fn cmyk(cyan: Amount, magenta: Amount, yellow: Amount, black: Amount) -> Col
   Color { cyan, magenta, yellow, black }
 }
 
+// A color as four bytes: C, M, Y, K. That's how a page and the old limiter hold it.
+pub type Packed = [u8; 4]
+
+pub fn pack(color: Color) -> Packed {
+  [u8(color.cyan), u8(color.magenta), u8(color.yellow), u8(color.black)]
+}
+
+pub fn unpack(bytes: [u8]) -> Color {
+  require bytes.size == 4
+
+  cmyk(bytes[0], bytes[1], bytes[2], bytes[3])
+}
+
 pub fn Color.colored(self) -> Int { @cyan + @magenta + @yellow }
 
 pub fn Color.total(self) -> Int { @colored() + @black }

@@ -1,5 +1,5 @@
 // Calls the driver's old limiter, which is in legacy/. old_limiter.c answers the port.
-import ./inks { Color, Limit, cmyk }
+import ./inks { Color, Limit, pack, unpack }
 
 pub port OldLimiter {
   // The row has four bytes for each pixel.
@@ -27,9 +27,9 @@ pub fn limit_all(colors: [Color], limit: Limit) -> List<Color> {
   for at, color in colors {
     invariant holds_pixels(row, colors[..at])
 
-    row.extend([u8(color.cyan), u8(color.magenta), u8(color.yellow), u8(color.black)])
+    row.extend(pack(color))
   }
 
   OldLimiter.limit_row(limit, edit row)
-  row.chunks(4).map(pixel => cmyk(pixel[0], pixel[1], pixel[2], pixel[3]))
+  row.chunks(4).map(pixel => unpack(pixel))
 }

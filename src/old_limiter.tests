@@ -1,5 +1,6 @@
 // These tests call the real C code. They record what it does, faults included.
 import ./helpers { old_model }
+import ./inks { cmyk }
 
 test "all four inks are scaled, and the fractions are dropped" {
   expect limit_all([cmyk(255, 255, 255, 255), cmyk(250, 200, 150, 100)], 612)

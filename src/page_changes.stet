@@ -1,19 +1,11 @@
 // Gathers the colors in a job's pages that would print differently, with how much each is used.
-import ./inks { Color, cmyk }
+import ./inks { Color, Packed, pack, unpack }
 import ./pages { Page, Place }
 import ./profile { Paper }
 import ./samples { Outcome }
 import ./trade_table { TradeTable }
 
-// A color in an eighth of a Color's room, since a job's photographs can have tens of millions.
-type Packed = [u8; 4]
-
-fn pack(color: Color) -> Packed {
-  [u8(color.cyan), u8(color.magenta), u8(color.yellow), u8(color.black)]
-}
-
-fn unpack(packed: Packed) -> Color { cmyk(packed[0], packed[1], packed[2], packed[3]) }
-
+// A packed color takes an eighth of the room, and a job's photographs can have tens of millions.
 data Entry { by_old: Packed, by_new: Packed, pixels: Int, first: Place }
 
 // The entries are in the order of their first places.

@@ -1,5 +1,5 @@
 // A page of a job, as a CMYK image.
-import ./inks { Color, cmyk }
+import ./inks { Color, cmyk, pack, unpack }
 import ./limiter
 import ./profile { Paper }
 import ./trade_table { TradeTable }
@@ -17,6 +17,7 @@ pub Place is Shown {
   fn text(self) -> Text { "{@page}:{@x},{@y}" }
 }
 
+// Claims read the bytes for themselves, so that a slip in `pack` or `unpack` can't hide in them.
 spec fn color_in(bytes: [u8], pixel: Int) -> Color {
   cmyk(bytes[4 * pixel], bytes[4 * pixel + 1], bytes[4 * pixel + 2], bytes[4 * pixel + 3])
 }
@@ -31,10 +32,7 @@ pub fn Page.row(self, y: Int) -> List<Color> {
   claim result == @colors()[@width * y..@width * (y + 1)]
 
   bytes = @bytes[4 * @width * y..4 * @width * (y + 1)]
-  List.filled_by(
-    @width,
-    x => cmyk(bytes[4 * x], bytes[4 * x + 1], bytes[4 * x + 2], bytes[4 * x + 3]),
-  )
+  List.filled_by(@width, x => unpack(bytes.chunk(x, 4)))
 }
 
 // Limits every pixel. It's done in place, since a page can take over a gigabyte.
@@ -53,12 +51,7 @@ fn limit_pixels(edit bytes: [u8], paper: Paper, trades: TradeTable) {
       color_in(bytes, done) == limiter.limit_color(color_in(old bytes, done), paper, trades)
     }
 
-    at = 4 * pixel
-    color = cmyk(bytes[at], bytes[at + 1], bytes[at + 2], bytes[at + 3])
-    limited = limiter.limit_color(color, paper, trades)
-    bytes[at] = u8(limited.cyan)
-    bytes[at + 1] = u8(limited.magenta)
-    bytes[at + 2] = u8(limited.yellow)
-    bytes[at + 3] = u8(limited.black)
+    limited = limiter.limit_color(unpack(bytes.chunk(pixel, 4)), paper, trades)
+    bytes.chunk(pixel, 4).copy_from(pack(limited))
   }
 }
