@@ -25,18 +25,19 @@ spec fn jump_in(rows: [List<Outcome>], x: Int, y: Int, by: Limiter) -> Int {
   jump_at(x, rows[y], if y > 0 { rows[y - 1] } else { [] }, by)
 }
 
-// Whether it's the first of the largest jumps in these rows.
-spec fn PageJump.is_largest(self, rows: [List<Outcome>], by: Limiter) -> Bool {
-  (@size == 0 or jump_in(rows, @at.x, @at.y, by) == @size) and every y, row in rows {
-    every x in 0..row.size {
-      is_earlier = y < @at.y or (y == @at.y and x < @at.x)
-      if is_earlier and @size > 0 {
-        jump_in(rows, x, y, by) < @size
-      } else {
-        jump_in(rows, x, y, by) <= @size
+// Whether `jump` is the first of the largest jumps in these rows.
+spec fn is_largest(jump: Jump<Place>, rows: [List<Outcome>], by: Limiter) -> Bool {
+  (jump.size == 0 or jump_in(rows, jump.at.x, jump.at.y, by) == jump.size)
+    and every y, row in rows {
+      every x in 0..row.size {
+        is_earlier = y < jump.at.y or (y == jump.at.y and x < jump.at.x)
+        if is_earlier and jump.size > 0 {
+          jump_in(rows, x, y, by) < jump.size
+        } else {
+          jump_in(rows, x, y, by) <= jump.size
+        }
       }
     }
-  }
 }
 
 // The rows that have been through both limiters.
@@ -44,23 +45,23 @@ spec fn compared_rows() -> [List<Outcome>] {
   samples.outcomes.calls.map(call => call.result else [])
 }
 
-// Whether it's the first of the largest, among `before` and the jumps in row `y` up to `end`.
-spec fn PageJump.follows(
-  self,
-  before: PageJump,
+// Whether `jump` is the first of the largest, among `before` and the jumps in row `y` up to `end`.
+spec fn follows(
+  jump: Jump<Place>,
+  before: Jump<Place>,
   y: Int,
   end: Int,
   row: [Outcome],
   above: [Outcome],
   by: Limiter,
 ) -> Bool {
-  (every x in 0..end { jump_at(x, row, above, by) <= @size })
-    and (self == before
-      or (@size > before.size
-        and @at.y == y
-        and @at.x < end
-        and jump_at(@at.x, row, above, by) == @size
-        and every x in 0..@at.x { jump_at(x, row, above, by) < @size }))
+  (every x in 0..end { jump_at(x, row, above, by) <= jump.size })
+    and (jump == before
+      or (jump.size > before.size
+        and jump.at.y == y
+        and jump.at.x < end
+        and jump_at(jump.at.x, row, above, by) == jump.size
+        and every x in 0..jump.at.x { jump_at(x, row, above, by) < jump.size }))
 }
 
 // Whether the new results in these rows are the new limiter's for this paper and table.
@@ -75,12 +76,14 @@ spec fn are_limited(rows: [List<Outcome>], paper: Paper, trades: TradeTable) -> 
 // No page has a band, unless the table has one of its own. `tally_page` claims the first two
 // conditions of its result.
 pub proof fn jump_stays_small(
-  jump: PageJump,
+  jump: Jump<Place>,
   rows: [List<Outcome>],
   paper: Paper,
   trades: TradeTable,
 ) {
-  require jump.is_largest(rows, :new_limiter), are_limited(rows, paper, trades), trades.has_slope(1)
+  require is_largest(jump, rows, :new_limiter),
+    are_limited(rows, paper, trades),
+    trades.has_slope(1)
   claim jump.size <= 5
 
   prove every a: Color, b: Color {

@@ -1,5 +1,6 @@
 // Gradients, and the jumps that a limiter leaves in them.
 import ./inks { Amount, Color, between, cmyk, distance, is_on_line, solid }
+import ./jumps { Jump, Jumps }
 import ./limiter
 import ./old_limiter
 import ./profile { Paper }
@@ -71,11 +72,8 @@ pub fn Ramp.colors(self) -> List<Color> {
   colors
 }
 
-// `at` is the color, before limiting, that the jump lands on.
-pub data Jump { size: Amount, at: Color }
-
 // Whether `jump` is the first of the largest. If nothing moves, it's at the first color.
-spec fn is_largest_jump(jump: Jump, colors: [Color], printed: [Color]) -> Bool {
+spec fn is_largest_jump(jump: Jump<Color>, colors: [Color], printed: [Color]) -> Bool {
   if colors.size != printed.size or colors.size == 0 { return false }
   if any i in 1..printed.size { distance(printed[i - 1], printed[i]) > jump.size } { return false }
   if jump.size == 0 { return jump.at == colors[0] }
@@ -87,22 +85,19 @@ spec fn is_largest_jump(jump: Jump, colors: [Color], printed: [Color]) -> Bool {
 }
 
 // `printed` is what a limiter made of `colors`.
-fn largest_jump(colors: [Color], printed: [Color]) -> Jump {
+fn largest_jump(colors: [Color], printed: [Color]) -> Jump<Color> {
   require colors.size == printed.size and colors.size > 0
   claim is_largest_jump(result, colors, printed)
 
   var largest = Jump { size: 0, at: colors[0] }
   for i in 1..printed.size {
-    size = distance(printed[i - 1], printed[i])
-    if size > largest.size { largest = Jump { size, at: colors[i] } }
+    largest.keep_larger(distance(printed[i - 1], printed[i]), colors[i])
   }
 
   largest
 }
 
-pub data Jumps { by_old: Jump, by_new: Jump }
-
-pub fn Ramp.jumps(self, paper: Paper, trades: TradeTable) -> Jumps {
+pub fn Ramp.jumps(self, paper: Paper, trades: TradeTable) -> Jumps<Color> {
   claim any old_limiter.limit_all(sent, asked) returned by_old {
     sent == @colors() and asked == paper.limit and is_largest_jump(result.by_old, sent, by_old)
   }
@@ -158,7 +153,7 @@ proof fn steps_are_neighbors(ramp: Ramp, a: Color, b: Color, step: Int) {
 }
 
 proof fn jumps_stay_small(
-  jump: Jump,
+  jump: Jump<Color>,
   colors: [Color],
   paper: Paper,
   trades: TradeTable,

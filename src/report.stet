@@ -1,11 +1,11 @@
 // Words the results of a comparison.
 import unicode
-import ./inks { Amount, Color, distance }
+import ./inks { Color, distance }
+import ./jumps { Jump, Jumps }
 import ./limiter
 import ./page_changes { UsedChange }
-import ./page_jumps { PageJumps }
+import ./pages { Place }
 import ./profile { Paper }
-import ./ramps { Jumps }
 import ./samples { Outcome, Tally }
 import ./trade_table { TradeTable }
 
@@ -30,28 +30,30 @@ pub proof fn no_warning_means_no_band(a: Color, b: Color, paper: Paper, trades: 
   limiter.gentle_table_draws_no_band(a, b, paper, trades, 1)
 }
 
-pub fn comparison(paper: Paper, ramps: [(Text, Jumps)], pages: [PageJumps], tally: Tally) -> Text {
+pub fn comparison(
+  paper: Paper,
+  ramps: [(Text, Jumps<Color>)],
+  pages: [Jumps<Place>],
+  tally: Tally,
+) -> Text {
   ceiling = paper.ceiling.map(amount => ", black {amount}") else ""
   heading = "== {paper.name}, limit {paper.limit}{ceiling} =="
   [heading, jump_table(ramps, pages), sample_summary(paper, tally), ink_table(tally)].join("\n")
 }
 
 // A jump is between colors that were up to 1 apart, so only a larger one has a place worth naming.
-fn jump_cells<At: Shown>(size: Amount, at: At) -> List<Text> {
-  ["{size}", if size > 1 { "{at}" } else { "-" }]
+fn jump_cells<At: Shown>(jump: Jump<At>) -> List<Text> {
+  ["{jump.size}", if jump.size > 1 { "{jump.at}" } else { "-" }]
 }
 
-fn jump_table(ramps: [(Text, Jumps)], pages: [PageJumps]) -> Text {
+fn jump_row<At: Shown>(name: Str, largest: Jumps<At>) -> List<Text> {
+  [name] + jump_cells(largest.by_old) + jump_cells(largest.by_new)
+}
+
+fn jump_table(ramps: [(Text, Jumps<Color>)], pages: [Jumps<Place>]) -> Text {
   var rows: List<List<Text>> = [["Largest jump in one ink", "old", "at", "new", "at"]]
-  for (name, Jumps { by_old, by_new }) in ramps {
-    rows.push([name] + jump_cells(by_old.size, by_old.at) + jump_cells(by_new.size, by_new.at))
-  }
-
-  for index, PageJumps { by_old, by_new } in pages {
-    name = "page {index + 1}"
-    rows.push([name] + jump_cells(by_old.size, by_old.at) + jump_cells(by_new.size, by_new.at))
-  }
-
+  for (name, largest) in ramps { rows.push(jump_row(name, largest)) }
+  for index, largest in pages { rows.push(jump_row("page {index + 1}", largest)) }
   unicode.format_table(rows, [:left, :right, :left, :right, :left])
 }
 

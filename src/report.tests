@@ -1,6 +1,5 @@
 import ./helpers { paper_of }
 import ./inks { cmyk }
-import ./ramps { Jump }
 import ./samples { InkUse }
 
 // Returns the words on each line below a table's heading.
@@ -27,7 +26,7 @@ test "a band is shown with its size and place, whichever limiter drew it" {
   ]
 }
 
-test "any jumps can be read back from the report" (found: List<Jumps>) {
+test "any jumps can be read back from the report" (found: List<Jumps<Color>>) {
   rows = cells(jump_table(found.map(jumps => ("ramp", jumps)), []))
   expect rows.size == found.size
   for at, Jumps { by_old, by_new } in found {

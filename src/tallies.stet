@@ -4,14 +4,16 @@ import ./batches { handed_over }
 import ./color_list { ColorList }
 import ./inks { Color }
 import ./job { Job, has_read_pages, pixels_read }
-import ./page_jumps { PageJumps }
+import ./jumps { Jumps }
+import ./page_jumps
+import ./pages { Place }
 import ./profile { Paper }
 import ./samples { Step, Tally }
 import ./sampling { Sampling, has_sampled }
 import ./trade_table { TradeTable }
 
 // What the samples have shown on one paper. Each page that's read adds its jumps.
-pub data Findings { tally: Tally = Tally {}, pages: List<PageJumps> = [] }
+pub data Findings { tally: Tally = Tally {}, pages: List<Jumps<Place>> = [] }
 
 spec fn are_tallies_of(found: [Findings], papers: [Paper], trades: TradeTable) -> Bool {
   found.size == papers.size and every at, each in found { each.tally.is_right(papers[at], trades) }
