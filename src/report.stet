@@ -118,14 +118,16 @@ fn ink_table(tally: Tally) -> Text {
   unicode.format_table(rows, [:left, :right, :right, :right, :right, :right])
 }
 
+fn change_columns(change: Outcome) -> Text {
+  "{change.color}\t{change.by_old}\t{change.by_new}\t{change.difference()}"
+}
+
 pub const change_heading = "color\told\tnew\tdifference\n"
 
-pub fn change_line(change: Outcome) -> Text {
-  "{change.color}\t{change.by_old}\t{change.by_new}\t{change.difference()}\n"
-}
+pub fn change_line(change: Outcome) -> Text { change_columns(change) + "\n" }
 
 pub const used_change_heading = "color\told\tnew\tdifference\tpixels\tfirst\n"
 
 pub fn used_change_line(change: UsedChange) -> Text {
-  "{change_line(change.outcome).trim_end()}\t{change.pixels}\t{change.first}\n"
+  "{change_columns(change.outcome)}\t{change.pixels}\t{change.first}\n"
 }
