@@ -184,6 +184,7 @@ fn Tally.add(edit self, outcome: Outcome, paper: Paper) {
   @compared = proof_only(@compared + [outcome])
 }
 
+// Adds colors that have been through both limiters already.
 pub fn Tally.add_outcomes(edit self, batch: [Outcome], paper: Paper) {
   claim @compared == old @compared + batch
   claim if (old self).adds_up(paper) { @adds_up(paper) }
@@ -191,7 +192,8 @@ pub fn Tally.add_outcomes(edit self, batch: [Outcome], paper: Paper) {
   for outcome in batch { @add(outcome, paper) }
 }
 
-pub fn Tally.add_all(edit self, colors: [Color], paper: Paper, trades: TradeTable) {
+// Runs both limiters on the colors, and adds the outcomes.
+pub fn Tally.limit_and_add(edit self, colors: [Color], paper: Paper, trades: TradeTable) {
   claim any outcomes(sent, asked, used) returned batch {
     sent == colors and asked == paper and used == trades and @compared == old @compared + batch
   }

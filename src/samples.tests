@@ -35,7 +35,7 @@ fn figures(tally: Tally) -> (List<Int>, Outcome?, InkUse, InkUse, InkUse) {
 test "a tally counts the colors and their ink" {
   colors = [cmyk(255, 255, 102, 0), cmyk(255, 255, 255, 255), cmyk(250, 200, 150, 100)]
   var tally = Tally {}
-  tally.add_all(colors, paper_of(612), table_of([(0, 0), (255, 255)]))
+  tally.limit_and_add(colors, paper_of(612), table_of([(0, 0), (255, 255)]))
   expect figures(tally) == figures(Tally {
     sampled: 3,
     over_limit: 2,
@@ -53,7 +53,7 @@ test "a tally counts the colors and their ink" {
 
 test "a color that both limiters cut alike isn't a change" {
   var tally = Tally {}
-  tally.add_all([cmyk(9, 9, 9, 9)], paper_of(0), table_of([(0, 0), (255, 255)]))
+  tally.limit_and_add([cmyk(9, 9, 9, 9)], paper_of(0), table_of([(0, 0), (255, 255)]))
   expect tally.over_limit == 1 and tally.changed == 0 and tally.most_changed is none
 }
 
@@ -63,8 +63,8 @@ test "of differences that tie, the first is kept, in one batch or across two" {
   trades = table_of([(0, 0), (255, 255)])
   split = each(0..=3)
   var tally = Tally {}
-  tally.add_all(tied[..split], paper_of(612), trades)
-  tally.add_all(tied[split..], paper_of(612), trades)
+  tally.limit_and_add(tied[..split], paper_of(612), trades)
+  tally.limit_and_add(tied[split..], paper_of(612), trades)
   expect outcomes(tied, paper_of(612), trades).map(outcome => outcome.difference()) == [68, 68, 68]
   expect tally.most_changed?.color == tied[0]
 }
@@ -72,8 +72,8 @@ test "of differences that tie, the first is kept, in one batch or across two" {
 test "batches don't affect a tally" (first: List<Color>, second: List<Color>, paper: Paper) {
   trades = table_of([(0, 0), (255, 200)])
   var whole = Tally {}, in_parts = Tally {}
-  whole.add_all(first + second, paper, trades)
-  in_parts.add_all(first, paper, trades)
-  in_parts.add_all(second, paper, trades)
+  whole.limit_and_add(first + second, paper, trades)
+  in_parts.limit_and_add(first, paper, trades)
+  in_parts.limit_and_add(second, paper, trades)
   expect figures(whole) == figures(in_parts)
 }

@@ -72,7 +72,7 @@ fn tally_batch(edit found: List<Findings>, colors: [Color], papers: [Paper], tra
     each.tally.colors() == (old found)[at].tally.colors() + colors
   }
 
-  for at, paper in papers { found[at].tally.add_all(colors, paper, trades) }
+  for at, paper in papers { found[at].tally.limit_and_add(colors, paper, trades) }
 }
 
 fn tally_pages(file: cli.FileOrDash, papers: [Paper], trades: TradeTable) -> List<Findings> {
