@@ -10,7 +10,7 @@ pub type Batch { pub readonly waiting: List<Color> }
 pub fn Batch.new() -> Batch { Batch { waiting: [] } }
 
 // A claim can't name a closure's calls, so every call of `visit` has to go through here.
-fn hand_over<E>(colors: [Color], visit: fn([Color]) fails E) -> [Color] {
+pub fn hand_over<E>(colors: [Color], visit: fn([Color]) fails E) -> [Color] {
   visit(colors)
   colors
 }

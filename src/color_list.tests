@@ -87,11 +87,15 @@ test "limit prints the colors before a comment that runs past a lone CR" with sc
   })
 }
 
-test "a byte-order mark may only begin a list" with scenarios {
+test "a byte-order mark may only begin a list, and not a later line or batch" with scenarios {
+  good_lines = each(1, batches.full_size)
+  command = each("limit", "compare")
   with_tool(() => {
-    refusal = refused(1, "standard input: line 2: expected C,M,Y,K, each from 0 to 255")
-    expect run_command("limit printer --paper matte", input: "\u{feff}1,2,3,4\n\u{feff}5,6,7,8\n")
-      == CommandResult { ..refusal, stdout: "1,2,3,4\n" }
+    write_file("marked", "\u{feff}" + "1,2,3,4\n".repeat(good_lines) + "\u{feff}5,6,7,8\n")
+    refusal = refused(1, "marked: line {good_lines + 1}: expected C,M,Y,K, each from 0 to 255")
+    stdout = if command == "limit" { "1,2,3,4\n".repeat(good_lines) } else { "" }
+    expect run_command("{command} printer --paper matte --colors marked")
+      == CommandResult { ..refusal, stdout }
   })
 }
 

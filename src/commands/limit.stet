@@ -1,7 +1,7 @@
 // `inklimit limit` prints each color or page as the new limiter leaves it.
 import cli
 import io
-import ../color_list { ColorList }
+import ../color_list { each_color }
 import ../job { Job }
 import ../limiter
 import ../page_output { print_page }
@@ -27,8 +27,9 @@ pub fn run(printer: Profile, options: Options) {
   paper = find_paper(printer.papers, options.paper)
   if options.pages is some(file) { return limit_pages(file, paper, printer.trades) }
 
-  io.with_stdout(add => ColorList.open(options.colors)
-    .each_color(color => { add("{limiter.limit_color(color, paper, printer.trades)}\n") }))
+  io.with_stdout(add => each_color(options.colors, color => {
+    add("{limiter.limit_color(color, paper, printer.trades)}\n")
+  }))
 }
 
 fn limit_pages(file: cli.FileOrDash, paper: Paper, trades: TradeTable) {
