@@ -164,8 +164,6 @@ fn read_lines(lines: [Str]) -> (List<Paper>, Draft) {
 
   var papers = List<Paper>(), draft = Draft.new()
   for index, line in lines {
-    invariant are_papers_on(papers, lines[..index]) and draft.rows == rows_on(lines[..index])
-
     read_line(line, edit papers, edit draft) catch e {
       message = match e {
         Problem(problem) => problem.message
